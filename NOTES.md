@@ -1,0 +1,21 @@
+# Notes
+
+## Open questions
+- **Should a reading outside the plausible range be believed?** The spec gives that range "for days
+  with missing readings", so a grower may choose it to suit a gap in April, and July's real heat
+  mustn't be thrown away. Such a reading is therefore used, and flagged. The cost is that a typo,
+  such as 85 for 8.5, counts until the grower mends it.
+- **What limits a missing high when that day's low is already above the warmest plausible
+  temperature?** Taking the range at its word would leave no room for the missing reading. So it
+  may then be anything up to the highest possible temperature. The same goes for a missing low
+  under a high that's below the coldest.
+
+## Rules that must always hold
+1. A day counts for the area under its sine wave that's above the base and below the cutoff.
+2. Every date of the season counts exactly once, whether or not it's in my file.
+3. A missing reading is never taken as zero. If the real weather was plausible, my real total is
+   inside the range that I'm shown.
+4. I'm told that a stage is reached only when the lower bound meets its target, and that it's
+   possible when only the upper bound does.
+5. Rounding never makes a range look narrower, or a total look larger, than it is.
+6. A reading that's left out is always pointed out to me.
