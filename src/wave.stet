@@ -1,0 +1,57 @@
+// The heat in one day, whose temperature follows one sine wave between its low and its high.
+import math { pi }
+import ./units { DegreeDays, Degrees, Temperature, for_one_day }
+
+pub data Wave { low: Temperature, high: Temperature } where low <= high
+pub data Thresholds { base: Temperature, cutoff: Temperature } where base < cutoff
+
+// The heat from a day that stays at one temperature.
+pub fn Thresholds.steady_heat(self, temperature: Temperature) -> DegreeDays {
+  claim if temperature <= @base { result == 0 }
+  claim if @base <= temperature <= @cutoff { result == for_one_day(temperature - @base) }
+  claim if temperature >= @cutoff { result == for_one_day(@cutoff - @base) }
+
+  for_one_day(temperature.clamp(@base, @cutoff) - @base)
+}
+
+// The area under the wave that's above the base and below the cutoff.
+pub fn Wave.heat(self, thresholds: Thresholds) -> DegreeDays {
+  claim thresholds.steady_heat(@low) <= result <= thresholds.steady_heat(@high)
+  claim if thresholds.base <= @low and @high <= thresholds.cutoff {
+    result * 2 == for_one_day(@low + @high - thresholds.base * 2)
+  }
+
+  heat = @area_above(thresholds.base) - @area_above(thresholds.cutoff)
+
+  // The bounds for a missing day rest on this, and proofs can't follow the trigonometry.
+  if not (thresholds.steady_heat(@low) <= heat <= thresholds.steady_heat(@high)) {
+    panic("a day's heat is between that of its low and that of its high")
+  }
+
+  heat
+}
+
+// A level that crosses the wave cuts off a crest above it or a trough below it, and this always
+// measures the smaller of the two. Mirror images then round alike, so their errors cancel exactly
+// in a wave that's centered between the base and the cutoff.
+fn Wave.area_above(self, level: Temperature) -> DegreeDays {
+  above = @high - level
+  below = level - @low
+  mean_above = for_one_day(above - below).div(2, :down)  // DegreeDays has places to spare.
+  if above <= 0 { return 0 }
+  if below <= 0 { return mean_above }
+  if above <= below { tip_area(above, below) } else { mean_above + tip_area(below, above) }
+}
+
+// The area of a crest or a trough that's cut off `depth` from its peak, where `rest` is the
+// remainder of the wave's height. It's rounded to the nearest billionth of a degree-day.
+//
+// With amplitude a, and the cut at `offset` from the mean, the tip spans the angles within
+// t = acos(offset / a) of the peak, so its area is (a sin t - offset t) / pi. Here a sin t is
+// sqrt(depth * rest), and t comes from atan2, which unlike acos stays accurate for a thin tip.
+fn tip_area(depth: Degrees, rest: Degrees) -> DegreeDays {
+  offset = F64(rest - depth) / 2.0
+  half_chord = (F64(depth) * F64(rest)).sqrt()
+  area = (half_chord - offset * half_chord.atan2(offset)) / pi
+  DegreeDays.from_float(area, :half_even) else panic("a tip's area is less than its depth")
+}

@@ -1,0 +1,71 @@
+const vines = Thresholds { base: 10, cutoff: 30 }
+
+// Neither threshold is crossed.
+expect Wave { low: -5, high: 10 }.heat(vines) == 0
+expect Wave { low: 12.1, high: 25.2 }.heat(vines) == 8.65
+expect Wave { low: 10, high: 30 }.heat(vines) == 10
+expect Wave { low: 17, high: 17 }.heat(vines) == 7
+expect Wave { low: 30, high: 41 }.heat(vines) == 20
+
+// The base is crossed: 5 / pi, and (10 sin 60° - 5 pi / 3) / pi.
+expect Wave { low: 5, high: 15 }.heat(vines) == 1.591549431
+expect Wave { low: -5, high: 15 }.heat(vines) == 1.089977810
+
+// The cutoff is crossed: 20 - 5 / pi.
+expect Wave { low: 25, high: 35 }.heat(vines) == 18.408450569
+
+// Both are crossed. What a centered wave loses above the cutoff, it gains below the base.
+expect Wave { low: 3.3, high: 36.7 }.heat(vines) == 10
+
+fn wave_between(a: Temperature, b: Temperature) -> Wave { Wave { low: min(a, b), high: max(a, b) } }
+
+// Adds up the day in thin slices, straight from the spec's words.
+fn sliced_heat(wave: Wave, thresholds: Thresholds) -> F64 {
+  slices = 20_000
+  (low, high) = (F64(wave.low), F64(wave.high))
+  var sum = 0.0
+  for slice in 0..slices {
+    angle = 2.0 * pi * (F64(slice) + 0.5) / F64(slices)
+    temperature = (low + high) / 2.0 + (high - low) / 2.0 * angle.sin()
+    sum += max(min(temperature, F64(thresholds.cutoff)) - F64(thresholds.base), 0.0)
+  }
+
+  sum / F64(slices)
+}
+
+fn matches_slices(wave: Wave, thresholds: Thresholds) -> Bool {
+  (F64(wave.heat(thresholds)) - sliced_heat(wave, thresholds)).abs() < 1e-6
+}
+
+test "every way to cross or touch the thresholds matches a sum of slices" {
+  temperatures: List<Temperature> = [-90, 0, 9.999999, 10, 10.000001, 14, 20, 27, 30, 30.1, 38, 140]
+  for low in temperatures {
+    for high in temperatures {
+      if low <= high { expect matches_slices(Wave { low, high }, vines) }
+    }
+  }
+}
+
+test "any wave matches a sum of slices" (wave: Wave, thresholds: Thresholds) {
+  expect matches_slices(wave, thresholds)
+}
+
+// The bounds for a day with one reading rest on this.
+test "a warmer day never has less heat" (a: Wave, b: Wave, thresholds: Thresholds) {
+  cooler = Wave { low: min(a.low, b.low), high: min(a.high, b.high) }
+  expect cooler.heat(thresholds) <= a.heat(thresholds)
+}
+
+test "the thinnest tips and the narrowest bands stay in order" {
+  levels: List<Temperature> = [
+    -90, -89.999999, -89.999998, 25, 25.000001, 139.999998, 139.999999, 140,
+  ]
+  for at, base in levels {
+    for cutoff in levels[at + 1..] {
+      for fixed in levels {
+        heats = levels.map(other => wave_between(fixed, other).heat(Thresholds { base, cutoff }))
+        expect heats.is_sorted()
+      }
+    }
+  }
+}
