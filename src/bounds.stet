@@ -1,0 +1,76 @@
+// What's known about an amount of heat, and how a day's readings decide that.
+import ./units { DegreeDays, Temperature, highest_possible, lowest_possible }
+import ./wave { Thresholds, Wave }
+
+pub data Bounds { lower: DegreeDays, upper: DegreeDays }
+
+pub fn Bounds.plus(self, other: Bounds) -> Bounds {
+  Bounds { lower: @lower + other.lower, upper: @upper + other.upper }
+}
+
+// The usable readings for one day.
+pub type Readings = both(Wave) | low_only(Temperature) | high_only(Temperature) | neither
+
+// The grower's limits for a reading that's missing.
+pub data Plausible { coldest: Temperature, warmest: Temperature } where coldest < warmest
+
+pub fn Plausible.has(self, temperature: Temperature) -> Bool { @coldest <= temperature <= @warmest }
+
+// The coolest and the warmest that the day could have been. If its one reading leaves the other no
+// room in the plausible range, that range was wrong for this day, and can't be what limits it.
+fn Readings.extremes(self, plausible: Plausible) -> (Wave, Wave) {
+  claim every real: Wave {
+    if could_be(real, self, plausible) {
+      is_no_warmer(result.0, real) and is_no_warmer(real, result.1)
+    }
+  }
+
+  match self {
+    :both(wave) => (wave, wave)
+    :low_only(low) => {
+      high = if low < plausible.warmest { plausible.warmest } else { highest_possible }
+      (steady(low), Wave { low, high })
+    }
+    :high_only(high) => {
+      low = if high > plausible.coldest { plausible.coldest } else { lowest_possible }
+      (Wave { low, high }, steady(high))
+    }
+    :neither => (steady(plausible.coldest), steady(plausible.warmest))
+  }
+}
+
+fn steady(temperature: Temperature) -> Wave { Wave { low: temperature, high: temperature } }
+
+pub fn Readings.heat(self, plausible: Plausible, thresholds: Thresholds) -> Bounds {
+  claim 0 <= result.lower <= result.upper
+  claim if self is :both(wave) { result.lower == wave.heat(thresholds) == result.upper }
+  claim if self is :neither {
+    result.lower == thresholds.steady_heat(plausible.coldest)
+      and result.upper == thresholds.steady_heat(plausible.warmest)
+  }
+
+  (coolest, warmest) = @extremes(plausible)
+  Bounds { lower: coolest.heat(thresholds), upper: warmest.heat(thresholds) }
+}
+
+// Whether the real day agrees with the readings that there are, and was plausible where there's
+// none.
+spec fn could_be(real: Wave, readings: Readings, plausible: Plausible) -> Bool {
+  match readings {
+    :both(wave) => real == wave
+    :low_only(low) => real.low == low and plausible.coldest <= real.high <= plausible.warmest
+    :high_only(high) => real.high == high and plausible.coldest <= real.low <= plausible.warmest
+    :neither => plausible.coldest <= real.low and real.high <= plausible.warmest
+  }
+}
+
+spec fn is_no_warmer(a: Wave, b: Wave) -> Bool { a.low <= b.low and a.high <= b.high }
+
+// Whatever plausible weather a day with no readings had, its heat is within its bounds.
+pub proof fn missing_day_is_bounded(real: Wave, plausible: Plausible, thresholds: Thresholds) {
+  require could_be(real, :neither, plausible)
+
+  claim if Readings.neither.heat(plausible, thresholds) returns bounds {
+    if real.heat(thresholds) returns heat { bounds.lower <= heat <= bounds.upper }
+  }
+}
