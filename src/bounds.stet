@@ -11,6 +11,22 @@ pub fn Bounds.plus(self, other: Bounds) -> Bounds {
 // The usable readings for one day.
 pub type Readings = both(Wave) | low_only(Temperature) | high_only(Temperature) | neither
 
+pub fn Readings.low(self) -> Temperature? {
+  match self {
+    :both(wave) => wave.low
+    :low_only(low) => low
+    :high_only(_) | :neither => none
+  }
+}
+
+pub fn Readings.high(self) -> Temperature? {
+  match self {
+    :both(wave) => wave.high
+    :high_only(high) => high
+    :low_only(_) | :neither => none
+  }
+}
+
 // The grower's limits for a reading that's missing.
 pub data Plausible { coldest: Temperature, warmest: Temperature } where coldest < warmest
 

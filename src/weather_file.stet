@@ -1,0 +1,104 @@
+// Reads the grower's CSV file of daily lows and highs.
+import csv
+import time { Date }
+import ./bounds { Readings }
+import ./units { Degrees, Temperature }
+import ./wave { Wave }
+
+// Why a reading that's in the file was left out.
+pub table Fault  | note: Str {
+  bad_low        | "the file's low isn't a possible temperature"
+  bad_high       | "the file's high isn't a possible temperature"
+  low_above_high | "the file's low is above its high"
+}
+
+pub data Entry { readings: Readings, faults: List<Fault>, line: Int }
+pub data WeatherFile { entries: Map<Date, Entry> }
+
+// A mistake that can't be confined to one known date, so the whole file is refused.
+pub type Problem =
+  | not_utf8
+  | bad_csv(csv.ParseError)
+  | no_header
+  | bad_date(line: Int)
+  | conflict(date: Date, earlier_line: Int, line: Int)
+
+pub fn Problem.message(self) -> Text {
+  match self {
+    :not_utf8 => "the file isn't UTF-8 text"
+    :bad_csv(error) => "{error}"
+    :no_header => "the first line has to name the columns date, low and high"
+    :bad_date(line) => "line {line}: expected a date, written as YYYY-MM-DD"
+    :conflict(date, earlier_line, line) =>
+      "line {line}: the readings for {date} differ from those on line {earlier_line}"
+  }
+}
+
+pub fn parse(bytes: [u8]) -> WeatherFile {
+  text = bytes.utf8() else fail Problem.not_utf8
+  parse_rows(text) catch csv.ParseError(error) { fail Problem.bad_csv(error) }
+}
+
+fn parse_rows(text: Str) -> WeatherFile {
+  var rows = csv.named_reader(text, ',')
+  rows.rename_columns(name => name.trim().lower_ascii())
+  date_column = rows.names.find("date") else fail Problem.no_header
+  low_column = rows.names.find("low") else fail Problem.no_header
+  high_column = rows.names.find("high") else fail Problem.no_header
+
+  var entries = Map<Date, Entry>()
+  while rows.next() {
+    // Spreadsheets leave such rows at the end.
+    if rows.row.all(cell => cell.is_blank()) { continue }
+    date = Date.read(rows.row[date_column].trim()) else fail Problem.bad_date(rows.line)
+    entry = screen(read_cell(rows.row[low_column]), read_cell(rows.row[high_column]), rows.line)
+    earlier = entries.get_or_insert(date, entry)
+    if earlier.readings != entry.readings or earlier.faults != entry.faults {
+      fail Problem.conflict(date, earlier.line, entry.line)
+    }
+  }
+
+  WeatherFile { entries }
+}
+
+type Cell = measured(Temperature) | blank | unusable
+
+fn read_cell(cell: Str) -> Cell {
+  text = cell.trim()
+  if text.is_empty() or text.equals_no_case_ascii("NA") { return :blank }
+
+  // Converted readings can have a long tail of digits, as in 12.777777777777779.
+  number = text.to_float() else return :unusable
+  degrees = Degrees.from_float(number, :half_even) else return :unusable
+  :measured(Temperature.of(degrees) else return :unusable)
+}
+
+// Decides which of a row's readings to use.
+fn screen(low: Cell, high: Cell, line: Int) -> Entry {
+  // No reading is made up or changed.
+  claim if result.readings.low() is some(used) { low == :measured(used) }
+  claim if result.readings.high() is some(used) { high == :measured(used) }
+
+  // None is left out quietly.
+  claim if low is not :blank and result.readings.low() is none { not result.faults.is_empty() }
+  claim if high is not :blank and result.readings.high() is none { not result.faults.is_empty() }
+
+  // A sound pair is used.
+  claim if low is :measured(a) and high is :measured(b) and a <= b { result.readings is :both(_) }
+
+  var faults = List<Fault>()
+  if low is :unusable { faults.push(:bad_low) }
+  if high is :unusable { faults.push(:bad_high) }
+  readings: Readings = match (low, high) {
+    (:measured(a), :measured(b)) if a <= b => :both(Wave { low: a, high: b })
+    (:measured(_), :measured(_)) => {
+      faults.push(:low_above_high)  // Either one could be the wrong one.
+      :neither
+    }
+    (:measured(a), _) => :low_only(a)
+    (_, :measured(b)) => :high_only(b)
+    else => :neither
+  }
+
+  Entry { readings, faults, line }
+}

@@ -1,0 +1,59 @@
+const april_first = Date { year: 2026, month: 4, day: 1 }
+
+fn read_row(cells: Str) -> (Readings, List<Fault>) {
+  file = parse("date,low,high\n2026-04-01,{cells}\n")
+  entry = file.entries.get(april_first) else panic("the row has that date")
+  (entry.readings, entry.faults)
+}
+
+test "readings are read as they're written" {
+  expect read_row("-2.5,14") == (:both(Wave { low: -2.5, high: 14 }), [])
+  expect read_row(" 0 , +0 ") == (:both(Wave { low: 0, high: 0 }), [])
+  expect read_row("0.1,12.777777777777779") == (:both(Wave { low: 0.1, high: 12.777778 }), [])
+}
+
+test "any pair of temperatures reads back exactly" (wave: Wave) {
+  expect read_row("{wave.low},{wave.high}") == (:both(wave), [])
+}
+
+test "an empty cell is missing, and isn't zero" {
+  blank = each("", "  ", "NA", "na")
+  expect read_row("{blank},14") == (:high_only(14), [])
+  expect read_row("3,{blank}") == (:low_only(3), [])
+  expect read_row("{blank},{blank}") == (:neither, [])
+}
+
+test "a suspect reading is left out, with the reason" {
+  bad = each("-99", "999.9", "140.1", "M", "12C", "NaN", "inf", "1e300", `"1,5"`)
+  expect read_row("{bad},14") == (:high_only(14), [:bad_low])
+  expect read_row("3,{bad}") == (:low_only(3), [:bad_high])
+  expect read_row("{bad},{bad}") == (:neither, [:bad_low, :bad_high])
+  expect read_row("14,3") == (:neither, [:low_above_high])
+}
+
+test "a spreadsheet's file is accepted" {
+  file = parse("\u{feff}High,Rain, DATE ,Low\r\n14,\"a, b\",2026-04-01,3\r\n\r\n,,,\r\n")
+  expect file.entries.map((date, entry) => (date, entry.readings))
+    == [(april_first, :both(Wave { low: 3, high: 14 }))]
+}
+
+test "a repeated date counts once, and has to agree" {
+  start = "date,low,high\n2026-04-01,3,14\n2026-03-01,1,2\n"
+  expect parse("{start}2026-04-01,3.0,14").entries.size == 2
+  expect parse("{start}2026-04-01,3,15") fails Problem.conflict(_, 2, 4)
+}
+
+expect parse("") fails Problem.no_header
+expect parse("2026-04-01,3,14") fails Problem.no_header
+expect parse("date,low,high\n2026-02-29,3,14") fails Problem.bad_date(2)
+expect parse("date,low,high\n,3,14") fails Problem.bad_date(2)
+expect parse("date,low,high\n2026-04-01,3,5,14,5") fails Problem.bad_csv(_)
+expect parse("date,low,high,LOW\n") fails Problem.bad_csv(_)
+expect parse([0xff]) fails Problem.not_utf8
+
+test "a damaged file is read or refused, and never panics" (position: u16, new_byte: u8?) {
+  var input = copy "date,low,high\n2026-04-01,-3.5,\"14\"\r\n2026-04-02,NA,\n".bytes
+  index = Int(position) % input.size
+  if new_byte is some(byte) { input[index] = byte } else { input.truncate(index) }
+  _ = parse(input) catch _ { return }
+}
