@@ -7,13 +7,17 @@ import ./wave { Wave }
 
 // Why a reading that's in the file was left out.
 pub table Fault  | note: Str {
-  bad_low        | "the file's low isn't a possible temperature"
-  bad_high       | "the file's high isn't a possible temperature"
-  low_above_high | "the file's low is above its high"
+  bad_low        | "the low isn't a possible temperature"
+  bad_high       | "the high isn't a possible temperature"
+  low_above_high | "the low is above the high"
 }
 
 pub data Entry { readings: Readings, faults: List<Fault>, line: Int }
 pub data WeatherFile { entries: Map<Date, Entry> }
+
+pub fn WeatherFile.readings(self) -> Map<Date, Readings> {
+  Map.of_pairs(@entries.map((date, entry) => (date, entry.readings)))
+}
 
 // A mistake that can't be confined to one known date, so the whole file is refused.
 pub type Problem =
@@ -26,7 +30,7 @@ pub type Problem =
 pub fn Problem.message(self) -> Text {
   match self {
     :not_utf8 => "the file isn't UTF-8 text"
-    :bad_csv(error) => "{error}"
+    :bad_csv(error) => "line {error.line}: {error.kind.message()}"
     :no_header => "the first line has to name the columns date, low and high"
     :bad_date(line) => "line {line}: expected a date, written as YYYY-MM-DD"
     :conflict(date, earlier_line, line) =>

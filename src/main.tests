@@ -1,0 +1,107 @@
+// These tests run the real main on a simulated machine.
+import server/scenarios { CommandResult, run_command, start_command }
+
+const settings = "--base 10 --cutoff 30 --coldest 2 --warmest 35"
+
+// The rows are out of order, and May 4 is absent.
+const may = """
+  date,low,high
+  2026-05-07,-99,21.5
+  2026-05-01,5,15
+  2026-05-02,12,24
+  2026-05-03,18,34
+  2026-05-05,13,
+  2026-05-06,8,33
+  """
+
+fn with_tool(scene: fn()) {
+  scenarios.run(main, autostart: false, files: [("may", may)], scene)
+}
+
+fn refusal(exit_code: u8, message: Str) -> CommandResult {
+  CommandResult { exit_code, stderr: "vineheat: {message}\n" }
+}
+
+test "prints daily and running totals" with scenarios {
+  with_tool(() => {
+    expected = """
+      Degree-days from 2026-05-01 to 2026-05-07, with base 10.0 and cutoff 30.0.
+      A missing reading is taken to be between 2.0 and 35.0.
+
+      date         low  high            day           total  note
+      2026-05-01   5.0  15.0           1.59            1.59
+      2026-05-02  12.0  24.0           8.00            9.59
+      2026-05-03  18.0  34.0          15.12           24.71
+      2026-05-04     ?     ?  0.00 to 20.00  24.71 to 44.72  not in the file
+      2026-05-05  13.0     ?  3.00 to 12.97  27.71 to 57.69  high missing
+      2026-05-06   8.0  33.0          10.29  38.01 to 67.98
+      2026-05-07     ?  21.5  4.02 to 11.50  42.04 to 79.48  low missing; line 2: the low isn't a possible temperature
+
+      Total: 42.04 to 79.48 degree-days over 7 days, 3 with missing readings.
+
+      """
+    expect run_command("may {settings}") == CommandResult { stdout: expected }
+    expect run_command("- {settings}", input: may) == CommandResult { stdout: expected }
+  })
+}
+
+test "the season can be shorter or longer than the file" with scenarios {
+  with_tool(() => {
+    expect run_command("may {settings} --from 2026-05-02 --to 2026-05-02").stdout
+      .ends_with("Total: 8.00 degree-days over 1 day, 0 with missing readings.\n")
+    expect run_command("may {settings} --from 2026-04-30 --to 2026-05-09").stdout
+      .ends_with("Total: 42.04 to 139.48 degree-days over 10 days, 6 with missing readings.\n")
+    expect run_command(
+      "- {settings} --from 2026-05-01 --to 2026-05-02",
+      input: "date,low,high",
+    ).stdout.ends_with("Total: 0.00 to 40.00 degree-days over 2 days, 2 with missing readings.\n")
+  })
+}
+
+test "a missing day is pointed out even if it can't have had any heat" with scenarios {
+  with_tool(() => {
+    input = "date,low,high\n2026-01-01,3,-3"
+    output = run_command("- --base 10 --cutoff 30 --coldest -15 --warmest 8", input: input).stdout
+    expect output.contains("0.00  both missing; line 2: the low is above the high\n")
+    expect output.ends_with("Total: 0.00 degree-days over 1 day, 1 with missing readings.\n")
+  })
+}
+
+test "a mistake in the file exits with 1" with scenarios {
+  with_tool(() => {
+    expect run_command("- {settings}", input: "day,min,max")
+      == refusal(1, "the first line has to name the columns date, low and high")
+    expect run_command("- {settings}", input: "date,low,high")
+      == refusal(1, "the file has no days, so give both --from and --to")
+    expect run_command("- {settings}", input: "{may}\n8 May,1,2")
+      == refusal(1, "line 8: expected a date, written as YYYY-MM-DD")
+    expect run_command("- {settings}", input: "{may}\n2026-05-01,1,2")
+      == refusal(1, "line 8: the readings for 2026-05-01 differ from those on line 3")
+    expect run_command("- {settings}", input: "{may}\n2026-05-08,1")
+      == refusal(1, "line 8: a row has a different number of cells than the header")
+  })
+}
+
+test "a mistake on the command line exits with 2" with scenarios {
+  with_tool(() => {
+    expect run_command("june {settings}") == refusal(2, `"june": no such file or folder`)
+    expect run_command("may {settings} --from 2026-06-01")
+      == refusal(2, "the season would start on 2026-06-01, after it ends on 2026-05-07")
+    expect run_command("may --base 10 --cutoff 30 --coldest 2")
+      == refusal(2, "--warmest is needed (see --help)")
+    expect run_command("may --base 10 --cutoff 10 --coldest 2 --warmest 35")
+      == refusal(2, "--base has to be below --cutoff (see --help)")
+    expect run_command("may --base 10 --cutoff 30 --coldest 35 --warmest 2")
+      == refusal(2, "--coldest has to be below --warmest (see --help)")
+    expect run_command("may --base 10 --cutoff 300 --coldest 2 --warmest 35")
+      == refusal(2, "--cutoff: has to be from -90 to 140 (see --help)")
+  })
+}
+
+test "a reader that goes away ends the tool quietly" with scenarios {
+  with_tool(() => {
+    process = start_command("may {settings}")
+    process.close_output()
+    expect process.wait_for_exit(1m) == 141
+  })
+}

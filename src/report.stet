@@ -1,0 +1,67 @@
+// The text that the grower reads.
+import unicode
+import ./bounds { Plausible }
+import ./figures
+import ./season { Day, Season }
+import ./units { Temperature }
+import ./wave { Thresholds }
+import ./weather_file { WeatherFile }
+
+pub fn write(
+  file: WeatherFile,
+  dates: Season,
+  plausible: Plausible,
+  thresholds: Thresholds,
+) -> Text {
+  days = dates.tally(file.readings(), plausible, thresholds)
+  [heading(dates, plausible, thresholds), daily_table(days, file), summary(days)].join("\n")
+}
+
+fn heading(dates: Season, plausible: Plausible, thresholds: Thresholds) -> Text {
+  (base, cutoff) = (figures.temperature(thresholds.base), figures.temperature(thresholds.cutoff))
+  coldest = figures.temperature(plausible.coldest)
+  warmest = figures.temperature(plausible.warmest)
+  "Degree-days from {dates.first} to {dates.last}, with base {base} and cutoff {cutoff}.\n"
+    + "A missing reading is taken to be between {coldest} and {warmest}.\n"
+}
+
+fn daily_table(days: [Day], file: WeatherFile) -> Text {
+  var rows: List<List<Text>> = [["date", "low", "high", "day", "total", "note"]]
+  for day in days {
+    rows.push([
+      "{day.date}",
+      reading_cell(day.readings.low()),
+      reading_cell(day.readings.high()),
+      figures.heat(day.heat),
+      figures.heat(day.total),
+      notes(day, file).join("; "),
+    ])
+  }
+
+  unicode.format_table(rows, [:left, :right, :right, :right, :right, :left])
+}
+
+fn reading_cell(reading: Temperature?) -> Text {
+  if reading is some(degrees) { figures.temperature(degrees) } else { "?" }
+}
+
+fn notes(day: Day, file: WeatherFile) -> List<Text> {
+  entry = file.entries.get(day.date) else return ["not in the file"]
+  var found = List<Text>()
+  match day.readings {
+    :both(_) => {}
+    :low_only(_) => found.push("high missing")
+    :high_only(_) => found.push("low missing")
+    :neither => found.push("both missing")
+  }
+
+  for fault in entry.faults { found.push("line {entry.line}: {fault.note}") }
+  found
+}
+
+fn summary(days: [Day]) -> Text {
+  last = days.last() else panic("a season has at least one day")
+  incomplete = days.count(day => day.readings is not :both(_))
+  "Total: {figures.heat(last.total)} degree-days over {days.size.with_noun("day", "days")}, "
+    + "{incomplete.with_commas()} with missing readings.\n"
+}
