@@ -6,6 +6,7 @@ import time { Date }
 import ./bounds { Plausible }
 import ./report
 import ./season { Season }
+import ./stages { Stage, Target }
 import ./units { Temperature }
 import ./wave { Thresholds }
 import ./weather_file { WeatherFile }
@@ -14,12 +15,13 @@ import ./weather_file { WeatherFile }
 // Give every temperature in the same unit, either Celsius or Fahrenheit.
 data Options {
   file: cli.FileOrDash,  // a CSV file with the columns date, low and high, or - for standard input
-  base: Temperature,     // growth stops below this
-  cutoff: Temperature,   // heat above this adds nothing more
+  base: Temperature,  // growth stops below this
+  cutoff: Temperature,  // heat above this adds nothing more
   coldest: Temperature,  // the coldest that a missing reading could plausibly be
   warmest: Temperature,  // the warmest that a missing reading could plausibly be
-  first: Date?,          // the season's first day (default: the file's earliest)
-  last: Date?,           // the season's last day (default: the file's latest)
+  stages: List<(Text, Target)>,  // a stage and its target total, such as flowering=350
+  first: Date?,  // the season's first day (default: the file's earliest)
+  last: Date?,  // the season's last day (default: the file's latest)
 }
   where base < cutoff, "--base has to be below --cutoff",
     coldest < warmest, "--coldest has to be below --warmest"
@@ -30,6 +32,7 @@ Options is cli.Cli {
   cutoff as "--cutoff DEGREES",
   coldest as "--coldest DEGREES",
   warmest as "--warmest DEGREES",
+  stages as "--stage NAME=TOTAL",
   first as "--from DATE",
   last as "--to DATE"
 }
@@ -48,7 +51,8 @@ fn run(options: Options) {
   file = weather_file.parse(io.reader_or_stdin(options.file.path()).read_all())
   plausible = Plausible { coldest: options.coldest, warmest: options.warmest }
   thresholds = Thresholds { base: options.base, cutoff: options.cutoff }
-  text = report.write(file, choose_season(options, file), plausible, thresholds)
+  targets = options.stages.map(((name, target)) => Stage { name, target })
+  text = report.write(file, choose_season(options, file), plausible, thresholds, targets)
   io.with_stdout(add => add(text))
 }
 

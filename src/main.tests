@@ -45,6 +45,34 @@ test "prints daily and running totals" with scenarios {
   })
 }
 
+test "gives a verdict on each stage" with scenarios {
+  with_tool(() => {
+    targets = "--stage budburst=9.5 --stage shoots=40 --stage flowering=60 --stage véraison=1100"
+    expected = """
+      3 with missing readings.
+
+      stage      target  status
+      budburst      9.5  reached on 2026-05-02
+      shoots         40  reached between 2026-05-04 and 2026-05-07
+      flowering      60  possible, on 2026-05-06 at the earliest
+      véraison     1100  not yet
+
+      """
+    expect run_command("may {settings} {targets}").stdout.ends_with(expected)
+  })
+}
+
+test "a stage needs a name and a target" with scenarios {
+  with_tool(() => {
+    expect run_command("may {settings} --stage 350")
+      == refusal(2, "--stage takes NAME=VALUE (see --help)")
+    expect run_command("may {settings} --stage =350")
+      == refusal(2, "--stage takes NAME=VALUE (see --help)")
+    expect run_command("may {settings} --stage bud=0")
+      == refusal(2, "--stage: a target has to be above 0 (see --help)")
+  })
+}
+
 test "the season can be shorter or longer than the file" with scenarios {
   with_tool(() => {
     expect run_command("may {settings} --from 2026-05-02 --to 2026-05-02").stdout

@@ -3,6 +3,7 @@ import unicode
 import ./bounds { Plausible }
 import ./figures
 import ./season { Day, Season }
+import ./stages { Stage, Verdict }
 import ./units { Temperature }
 import ./wave { Thresholds }
 import ./weather_file { WeatherFile }
@@ -12,9 +13,16 @@ pub fn write(
   dates: Season,
   plausible: Plausible,
   thresholds: Thresholds,
+  targets: [Stage],
 ) -> Text {
   days = dates.tally(file.readings(), plausible, thresholds)
-  [heading(dates, plausible, thresholds), daily_table(days, file), summary(days)].join("\n")
+  var sections: List<Text> = [
+    heading(dates, plausible, thresholds),
+    daily_table(days, file),
+    summary(days),
+  ]
+  if not targets.is_empty() { sections.push(stage_table(days, targets)) }
+  sections.join("\n")
 }
 
 fn heading(dates: Season, plausible: Plausible, thresholds: Thresholds) -> Text {
@@ -64,4 +72,23 @@ fn summary(days: [Day]) -> Text {
   incomplete = days.count(day => day.readings is not :both(_))
   "Total: {figures.heat(last.total)} degree-days over {days.size.with_noun("day", "days")}, "
     + "{incomplete.with_commas()} with missing readings.\n"
+}
+
+fn stage_table(days: [Day], targets: [Stage]) -> Text {
+  var rows: List<List<Text>> = [["stage", "target", "status"]]
+  for stage in targets {
+    target = stage.target.text().without_trailing_zeros()
+    rows.push([stage.name, target, status(stages.judge(days, stage.target))])
+  }
+
+  unicode.format_table(rows, [:left, :right, :left])
+}
+
+fn status(verdict: Verdict) -> Text {
+  match verdict {
+    :reached(earliest, latest) if earliest == latest => "reached on {latest}"
+    :reached(earliest, latest) => "reached between {earliest} and {latest}"
+    :possible(earliest) => "possible, on {earliest} at the earliest"
+    :not_reached => "not yet"
+  }
 }

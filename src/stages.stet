@@ -1,0 +1,43 @@
+// Whether the vines have had enough heat for a stage, such as flowering.
+import time { Date }
+import ./season { Day }
+import ./units { DegreeDays }
+
+pub type Target = DegreeDays where it > 0, "a target has to be above 0"
+pub data Stage { name: Text, target: Target }
+
+// `earliest` is the first day whose upper bound meets the target, and `latest` is the first whose
+// lower bound does.
+pub type Verdict = reached(earliest: Date, latest: Date) | possible(earliest: Date) | not_reached
+
+// Judges a stage at the end of the last of `days`.
+pub fn judge(days: [Day], target: Target) -> Verdict {
+  require days.size > 0
+  require every day in days { day.total.lower <= day.total.upper }
+
+  spec final = days[days.size - 1].total
+  claim (result is :reached(_, _)) == (final.lower >= target)
+  claim (result is :possible(_)) == (final.lower < target <= final.upper)
+  claim if result is :reached(_, latest) {
+    any at, day in days {
+      day.date == latest
+        and day.total.lower >= target
+        and every before in days[..at] { before.total.lower < target }
+    }
+  }
+
+  claim if result is :reached(earliest, _) | :possible(earliest) {
+    any at, day in days {
+      day.date == earliest
+        and day.total.upper >= target
+        and every before in days[..at] { before.total.upper < target }
+    }
+  }
+
+  total = days[days.size - 1].total
+  if total.upper < target { return :not_reached }
+  earliest = days.find_where(day => day.total.upper >= target) else panic("the last day meets it")
+  if total.lower < target { return :possible(days[earliest].date) }
+  latest = days.find_where(day => day.total.lower >= target) else panic("the last day meets it")
+  :reached(days[earliest].date, days[latest].date)
+}
