@@ -30,7 +30,12 @@ pub fn Readings.high(self) -> Temperature? {
 // The grower's limits for a reading that's missing.
 pub data Plausible { coldest: Temperature, warmest: Temperature } where coldest < warmest
 
-pub fn Plausible.has(self, temperature: Temperature) -> Bool { @coldest <= temperature <= @warmest }
+fn Plausible.has(self, temperature: Temperature) -> Bool { @coldest <= temperature <= @warmest }
+
+pub fn Readings.has_implausible(self, plausible: Plausible) -> Bool {
+  (@low() is some(low) and not plausible.has(low))
+    or (@high() is some(high) and not plausible.has(high))
+}
 
 // The coolest and the warmest that the day could have been. If its one reading leaves the other no
 // room in the plausible range, that range was wrong for this day, and can't be what limits it.

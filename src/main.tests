@@ -95,6 +95,25 @@ test "a missing day is pointed out even if it can't have had any heat" with scen
   })
 }
 
+test "a reading outside the plausible range is used, with a warning" with scenarios {
+  with_tool(() => {
+    input = "date,low,high\n2026-07-01,12,28\n2026-07-02,11,20\n2026-07-03,,29"
+    expected = """
+      date         low  high             day           total  note
+      2026-07-01  12.0  28.0           10.00           10.00
+      2026-07-02  11.0  20.0            5.50           15.50  outside the plausible range
+      2026-07-03     ?  29.0  10.50 to 19.00  26.00 to 34.50  low missing; outside the plausible range
+
+      Total: 26.00 to 34.50 degree-days over 3 days, 1 with missing readings.
+      Warning: 2 days have a reading outside the plausible range, which was used as written.
+      If it's right, --coldest and --warmest may be too close together for the missing readings.
+
+      """
+    expect run_command("- --base 10 --cutoff 30 --coldest 12 --warmest 28", input: input).stdout
+      .ends_with(expected)
+  })
+}
+
 test "a mistake in the file exits with 1" with scenarios {
   with_tool(() => {
     expect run_command("- {settings}", input: "day,min,max")

@@ -18,8 +18,8 @@ pub fn write(
   days = dates.tally(file.readings(), plausible, thresholds)
   var sections: List<Text> = [
     heading(dates, plausible, thresholds),
-    daily_table(days, file),
-    summary(days),
+    daily_table(days, file, plausible),
+    summary(days, plausible),
   ]
   if not targets.is_empty() { sections.push(stage_table(days, targets)) }
   sections.join("\n")
@@ -33,7 +33,7 @@ fn heading(dates: Season, plausible: Plausible, thresholds: Thresholds) -> Text 
     + "A missing reading is taken to be between {coldest} and {warmest}.\n"
 }
 
-fn daily_table(days: [Day], file: WeatherFile) -> Text {
+fn daily_table(days: [Day], file: WeatherFile, plausible: Plausible) -> Text {
   var rows: List<List<Text>> = [["date", "low", "high", "day", "total", "note"]]
   for day in days {
     rows.push([
@@ -42,7 +42,7 @@ fn daily_table(days: [Day], file: WeatherFile) -> Text {
       reading_cell(day.readings.high()),
       figures.heat(day.heat),
       figures.heat(day.total),
-      notes(day, file).join("; "),
+      notes(day, file, plausible).join("; "),
     ])
   }
 
@@ -53,7 +53,7 @@ fn reading_cell(reading: Temperature?) -> Text {
   if reading is some(degrees) { figures.temperature(degrees) } else { "?" }
 }
 
-fn notes(day: Day, file: WeatherFile) -> List<Text> {
+fn notes(day: Day, file: WeatherFile, plausible: Plausible) -> List<Text> {
   entry = file.entries.get(day.date) else return ["not in the file"]
   var found = List<Text>()
   match day.readings {
@@ -64,14 +64,24 @@ fn notes(day: Day, file: WeatherFile) -> List<Text> {
   }
 
   for fault in entry.faults { found.push("line {entry.line}: {fault.note}") }
+  if day.readings.has_implausible(plausible) { found.push("outside the plausible range") }
   found
 }
 
-fn summary(days: [Day]) -> Text {
+fn summary(days: [Day], plausible: Plausible) -> Text {
   last = days.last() else panic("a season has at least one day")
   incomplete = days.count(day => day.readings is not :both(_))
-  "Total: {figures.heat(last.total)} degree-days over {days.size.with_noun("day", "days")}, "
-    + "{incomplete.with_commas()} with missing readings.\n"
+  var text =
+    "Total: {figures.heat(last.total)} degree-days over {days.size.with_noun("day", "days")}, "
+      + "{incomplete.with_commas()} with missing readings.\n"
+
+  implausible = days.count(day => day.readings.has_implausible(plausible))
+  if implausible > 0 {
+    text += "Warning: {implausible.with_noun("day has", "days have")} a reading outside the plausible range, which was used as written.\n"
+    text += "If it's right, --coldest and --warmest may be too close together for the missing readings.\n"
+  }
+
+  text
 }
 
 fn stage_table(days: [Day], targets: [Stage]) -> Text {
