@@ -1,4 +1,93 @@
 # vineheat
 
 Totals a vineyard's growing degree-days from daily low and high temperatures, and carries lower and
-upper bounds through days with missing readings.
+upper bounds through days with missing readings. Each day is one sine wave between its low and its
+high, and counts for the area that's above the base and below the cutoff.
+
+## Running it
+
+Build it with `stet build`, which writes `tmp/main`. Then:
+
+```sh
+cat > may.csv <<END
+date,low,high
+2026-05-01,5,15
+2026-05-02,12,24
+2026-05-03,18,34
+2026-05-05,13,
+2026-05-06,8,33
+END
+tmp/main may.csv --base 10 --cutoff 30 --coldest 2 --warmest 35 \
+  --stage budburst=9.5 --stage shoots=35 --stage flowering=60 --stage veraison=1100
+```
+
+```text
+Degree-days from 2026-05-01 to 2026-05-06, with base 10.0 and cutoff 30.0.
+A missing reading is taken to be between 2.0 and 35.0.
+
+date         low  high            day           total  note
+2026-05-01   5.0  15.0           1.59            1.59
+2026-05-02  12.0  24.0           8.00            9.59
+2026-05-03  18.0  34.0          15.12           24.71
+2026-05-04     ?     ?  0.00 to 20.00  24.71 to 44.72  not in the file
+2026-05-05  13.0     ?  3.00 to 12.97  27.71 to 57.69  high missing
+2026-05-06   8.0  33.0          10.29  38.01 to 67.98
+
+Total: 38.01 to 67.98 degree-days over 6 days, 2 with missing readings.
+
+stage      target  status
+budburst      9.5  reached on 2026-05-02
+shoots         35  reached between 2026-05-04 and 2026-05-06
+flowering      60  possible, on 2026-05-06 at the earliest
+veraison     1100  not yet
+```
+
+- `--coldest` and `--warmest` say what a missing reading could plausibly have been. The bounds are
+  only as good as these two.
+- The season runs from the file's earliest date to its latest. **If the file starts late or ends
+  early, give `--from DATE` or `--to DATE`,** so that those days count as missing.
+- Use Celsius or Fahrenheit, but the same one for everything, including the targets.
+- A stage is *reached* when the lower bound meets its target, and *possible* when only the upper
+  bound does.
+- Ranges are rounded outward to hundredths, and single figures are rounded down, so a total never
+  seems to meet a target that it's short of.
+
+It exits with 0 after a report, even one with missing or suspect readings, with 1 for a mistake in
+the file, and with 2 for a wrong option or a file that can't be read.
+
+## The file
+
+It's CSV, with a header that names `date`, `low` and `high` in any order. Other columns are ignored.
+Dates are YYYY-MM-DD, and rows can be in any order. Give `-` as the file to read standard input.
+
+| The file has | What happens |
+|-|-|
+| No row for a date | The day could have been anything from steadily coldest to steadily warmest. |
+| An empty cell, or `NA` | That reading is missing. The day's other reading narrows the range. |
+| A reading that isn't a number from -90 to 140, such as `M` or `-9999` | It's treated as missing, and the note gives its line. |
+| A low above its high | Both are treated as missing, and the note gives their line. |
+| A reading outside the plausible range | It's used as written, with a warning. |
+| A date twice | It counts once if the rows agree. Otherwise the file is refused. |
+| A date that can't be read, or a row with the wrong number of cells | The file is refused. |
+
+## What's proved, and what's tested
+
+**Proved:**
+- Every date of the season is tallied once, in order, and a date that wasn't recorded is a day with
+  no readings. The running bounds are the exact sums of the daily bounds.
+- A day with no readings ranges from the heat of a steady coldest day to that of a steady warmest.
+- A stage is reached exactly when the final lower bound meets its target, and possible exactly when
+  only the upper bound does. Its dates are the first on which each bound met the target.
+- A day that crosses neither threshold gets its exact area.
+- Screening a row's two cells never changes a reading, and never drops one without recording a fault.
+- Rounding down or up for display goes the right way, by less than a hundredth.
+
+**Checked on every call:** a day's heat is between that of a steady day at its low and one at its
+high. Given that, it's proved that any plausible weather on a day with no readings is within that
+day's bounds.
+
+**Only tested:**
+- The area of a day that crosses a threshold. It comes from a closed formula in floating point, and
+  is compared with a sum of thin slices and with the textbook formulas.
+- That a warmer day never has less heat, on which the bounds for a day with one reading rest.
+- Reading the file and the options, and putting the right figures and notes in the report.
