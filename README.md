@@ -53,7 +53,7 @@ veraison     1100  not yet
   seems to meet a target that it's short of.
 
 It exits with 0 after a report, even one with missing or suspect readings, with 1 for a mistake in
-the file, and with 2 for a wrong option or a file that can't be read.
+the file, and with 2 for a wrong option, a file that can't be read or output that can't be written.
 
 ## The file
 

@@ -13,6 +13,10 @@ pub type Temperature = Degrees
   where lowest_possible <= it <= highest_possible, "has to be from -90 to 140"
 
 // The heat from a whole day that's this many degrees above some level.
-pub fn for_one_day(degrees: Degrees) -> DegreeDays { DegreeDays.units(degrees.units * 1000) }
+pub fn for_one_day(degrees: Degrees) -> DegreeDays {
+  claim DegreeDays.from_decimal(degrees, :floor) == result
+
+  DegreeDays.units(degrees.units * 1000)
+}
 
 expect for_one_day(2.5) == 2.5
