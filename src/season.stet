@@ -32,6 +32,8 @@ pub fn Season.tally(
 
   var days = List<Day>(), total = Bounds { lower: 0, upper: 0 }
   for date in @first.through(@last) {
+    invariant total.lower == days.sum(day => day.heat.lower)
+    invariant total.upper == days.sum(day => day.heat.upper)
     invariant 0 <= total.lower <= total.upper
     invariant every day in days { 0 <= day.total.lower <= day.total.upper }
 

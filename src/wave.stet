@@ -21,7 +21,7 @@ pub fn Wave.heat(self, thresholds: Thresholds) -> DegreeDays {
     result * 2 == for_one_day(@low + @high - thresholds.base * 2)
   }
 
-  heat = @area_above(thresholds.base) - @area_above(thresholds.cutoff)
+  heat = @area_above(thresholds.base).minus(@area_above(thresholds.cutoff))
 
   // The bounds for a missing day rest on this, and proofs can't follow the trigonometry.
   if not (thresholds.steady_heat(@low) <= heat <= thresholds.steady_heat(@high)) {
@@ -31,27 +31,39 @@ pub fn Wave.heat(self, thresholds: Thresholds) -> DegreeDays {
   heat
 }
 
+// The sum of a part that's exact and a part that takes trigonometry.
+data Area { exact: DegreeDays = 0, tip: F64 = 0.0 }
+
+// This rounds once, to a billionth. Rounding each tip could give a warmer day a billionth less
+// heat.
+fn Area.minus(self, other: Area) -> DegreeDays {
+  if @tip == other.tip { return @exact - other.exact }
+  tips = DegreeDays.from_float(@tip - other.tip, :half_even)
+    else panic("a tip's area is less than its depth")
+  @exact - other.exact + tips
+}
+
 // A level that crosses the wave cuts off a crest above it or a trough below it, and this always
 // measures the smaller of the two. Mirror images then round alike, so their errors cancel exactly
 // in a wave that's centered between the base and the cutoff.
-fn Wave.area_above(self, level: Temperature) -> DegreeDays {
+fn Wave.area_above(self, level: Temperature) -> Area {
   above = @high - level
   below = level - @low
   mean_above = for_one_day(above - below).div(2, :down)  // DegreeDays has places to spare.
-  if above <= 0 { return 0 }
-  if below <= 0 { return mean_above }
-  if above <= below { tip_area(above, below) } else { mean_above + tip_area(below, above) }
+  if above <= 0 { return Area {} }
+  if below <= 0 { return Area { exact: mean_above } }
+  if above <= below { return Area { tip: tip_area(above, below) } }
+  Area { exact: mean_above, tip: tip_area(below, above) }
 }
 
 // The area of a crest or a trough that's cut off `depth` from its peak, where `rest` is the
-// remainder of the wave's height. It's rounded to the nearest billionth of a degree-day.
+// remainder of the wave's height.
 //
 // With amplitude a, and the cut at `offset` from the mean, the tip spans the angles within
 // t = acos(offset / a) of the peak, so its area is (a sin t - offset t) / pi. Here a sin t is
 // sqrt(depth * rest), and t comes from atan2, which unlike acos stays accurate for a thin tip.
-fn tip_area(depth: Degrees, rest: Degrees) -> DegreeDays {
+fn tip_area(depth: Degrees, rest: Degrees) -> F64 {
   offset = F64(rest - depth) / 2.0
   half_chord = (F64(depth) * F64(rest)).sqrt()
-  area = (half_chord - offset * half_chord.atan2(offset)) / pi
-  DegreeDays.from_float(area, :half_even) else panic("a tip's area is less than its depth")
+  (half_chord - offset * half_chord.atan2(offset)) / pi
 }

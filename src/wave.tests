@@ -69,3 +69,13 @@ test "the thinnest tips and the narrowest bands stay in order" {
     }
   }
 }
+
+test "rounding doesn't give a warmer day less heat" {
+  narrow = Thresholds { base: 0.000011, cutoff: 0.000012 }
+  expect Wave { low: 0, high: 90.063282 }.heat(narrow)
+    <= Wave { low: 0.000006, high: 90.063282 }.heat(narrow)
+
+  at_zero = Thresholds { base: 0, cutoff: 0.000001 }
+  expect Wave { low: -89.428077, high: 112.283111 }.heat(at_zero)
+    <= Wave { low: -89.195441, high: 112.283111 }.heat(at_zero)
+}
