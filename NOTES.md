@@ -24,7 +24,8 @@
 - The base has to be below the cutoff, the coldest below the warmest, and a target above 0.
 - A temperature in the file is rounded to six decimal places. One in an option can't have more.
 - Each day's area is kept to a billionth of a degree-day, and stages are judged on the sum of
-  those, not on the printed figures.
+  those, not on the printed figures. It's rounded to the nearest, except that a bound within a
+  trillionth of halfway is rounded outward.
 - A missing day shows a single figure if every plausible temperature gives the same heat, as in
   winter. It's still marked, and counted as missing.
 - Blank lines and rows of empty cells are skipped. A mistake that refuses the file does so even if

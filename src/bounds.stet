@@ -71,7 +71,11 @@ pub fn Readings.heat(self, plausible: Plausible, thresholds: Thresholds) -> Boun
   }
 
   (coolest, warmest) = @extremes(plausible)
-  Bounds { lower: coolest.heat(thresholds), upper: warmest.heat(thresholds) }
+  is_measured = self is :both(_)
+  Bounds {
+    lower: coolest.heat(thresholds, if is_measured { :nearest } else { :down }),
+    upper: warmest.heat(thresholds, if is_measured { :nearest } else { :up }),
+  }
 }
 
 // Whether the real day agrees with the readings that there are, and was plausible where there's

@@ -1,3 +1,6 @@
+import random
+import ./units { Degrees }
+
 const vines = Thresholds { base: 10, cutoff: 30 }
 const spring = Plausible { coldest: 5, warmest: 25 }
 
@@ -36,5 +39,59 @@ test "losing any readings leaves the real heat within the bounds" (
   for readings in cases {
     bounds = readings.heat(plausible, thresholds)
     expect bounds.lower <= real.heat(thresholds) <= bounds.upper
+  }
+}
+
+fn Bounds.has(self, heat: DegreeDays) -> Bool { @lower <= heat <= @upper }
+
+test "float error doesn't leave a plausible day outside its bounds" {
+  narrow = Thresholds { base: 10, cutoff: 10.000001 }
+  plausible = Plausible { coldest: -24.557042, warmest: 82.552767 }
+  expect Readings.low_only(-6)
+    .heat(plausible, narrow)
+    .has(Wave { low: -6, high: 82.552766 }.heat(narrow))
+  expect Readings.high_only(77)
+    .heat(plausible, narrow)
+    .has(Wave { low: -24.557041, high: 77 }.heat(narrow))
+}
+
+// The temperatures on either side of a point where `heat` steps up from its value at `first`.
+fn around_a_step(
+  first: Temperature,
+  last: Temperature,
+  heat: fn(Temperature) -> DegreeDays,
+) -> List<Temperature> {
+  var below = first.units, above = last.units
+  while above - below > 1 {
+    middle = below + (above - below) / 2
+    if heat(Degrees.units(middle)) > heat(first) { above = middle } else { below = middle }
+  }
+
+  var nearby = List<Temperature>()
+  for at in max(below - 4, first.units)..=min(above + 4, last.units) {
+    nearby.push(Degrees.units(at))
+  }
+
+  nearby
+}
+
+// Float error only shows where a day's rounded heat steps by a billionth, and most in a narrow
+// band. Generated days almost never land there, so this searches for such steps.
+test "the bounds hold where a day's heat is about to round the other way" (seed: u64) {
+  narrow = Thresholds { base: 10, cutoff: 10.000001 }
+  var rng = random.new(seed)
+  low: Temperature = Degrees.units(-rng.below(89_000_000))
+  high: Temperature = Degrees.units(20_000_000 + rng.below(119_000_000))
+
+  highs = around_a_step(high, 140, other => Wave { low, high: other }.heat(narrow))
+  for at, warmest in highs {
+    bounds = Readings.low_only(low).heat(Plausible { coldest: low, warmest }, narrow)
+    for real in highs[..at + 1] { expect bounds.has(Wave { low, high: real }.heat(narrow)) }
+  }
+
+  lows = around_a_step(low, 10, other => Wave { low: other, high }.heat(narrow))
+  for at, coldest in lows {
+    bounds = Readings.high_only(high).heat(Plausible { coldest, warmest: high }, narrow)
+    for real in lows[at..] { expect bounds.has(Wave { low: real, high }.heat(narrow)) }
   }
 }

@@ -14,14 +14,23 @@ pub fn Thresholds.steady_heat(self, temperature: Temperature) -> DegreeDays {
   for_one_day(temperature.clamp(@base, @cutoff) - @base)
 }
 
+// Which way to round an area that's almost halfway between two billionths. Float error, about
+// 1e-14, can round such an area down and that of a slightly cooler day up. A bound has to cover
+// both days, so it leans outward by far more than that error.
+pub table Lean | nudge: F64 {
+  down         | -1e-12
+  nearest      | 0.0
+  up           | 1e-12
+}
+
 // The area under the wave that's above the base and below the cutoff.
-pub fn Wave.heat(self, thresholds: Thresholds) -> DegreeDays {
+pub fn Wave.heat(self, thresholds: Thresholds, lean: Lean = :nearest) -> DegreeDays {
   claim thresholds.steady_heat(@low) <= result <= thresholds.steady_heat(@high)
   claim if thresholds.base <= @low and @high <= thresholds.cutoff {
     result * 2 == for_one_day(@low + @high - thresholds.base * 2)
   }
 
-  heat = @area_above(thresholds.base).minus(@area_above(thresholds.cutoff))
+  heat = @area_above(thresholds.base).minus(@area_above(thresholds.cutoff), lean)
 
   // The bounds for a missing day rest on this, and proofs can't follow the trigonometry.
   if not (thresholds.steady_heat(@low) <= heat <= thresholds.steady_heat(@high)) {
@@ -36,9 +45,9 @@ data Area { exact: DegreeDays = 0, tip: F64 = 0.0 }
 
 // This rounds once, to a billionth. Rounding each tip could give a warmer day a billionth less
 // heat.
-fn Area.minus(self, other: Area) -> DegreeDays {
+fn Area.minus(self, other: Area, lean: Lean) -> DegreeDays {
   if @tip == other.tip { return @exact - other.exact }
-  tips = DegreeDays.from_float(@tip - other.tip, :half_even)
+  tips = DegreeDays.from_float(@tip - other.tip + lean.nudge, :half_even)
     else panic("a tip's area is less than its depth")
   @exact - other.exact + tips
 }
