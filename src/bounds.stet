@@ -70,6 +70,20 @@ pub fn Readings.heat(self, plausible: Plausible, thresholds: Thresholds) -> Boun
       and result.upper == thresholds.steady_heat(plausible.warmest)
   }
 
+  // With one reading, one bound is a steady day. The other has the missing reading at the end of
+  // the plausible range, or of the possible range if that would leave it no room.
+  claim if self is :low_only(low) {
+    high: Temperature = if low >= plausible.warmest { 140 } else { plausible.warmest }
+    result.lower == thresholds.steady_heat(low)
+      and result.upper == Wave { low, high }.heat(thresholds, :up)
+  }
+
+  claim if self is :high_only(high) {
+    low: Temperature = if high <= plausible.coldest { -90 } else { plausible.coldest }
+    result.lower == Wave { low, high }.heat(thresholds, :down)
+      and result.upper == thresholds.steady_heat(high)
+  }
+
   (coolest, warmest) = @extremes(plausible)
   is_measured = self is :both(_)
   Bounds {
@@ -79,12 +93,14 @@ pub fn Readings.heat(self, plausible: Plausible, thresholds: Thresholds) -> Boun
 }
 
 // Whether the real day agrees with the readings that there are, and was plausible where there's
-// none.
+// none. A missing reading that has no plausible room could be anything.
 spec fn could_be(real: Wave, readings: Readings, plausible: Plausible) -> Bool {
   match readings {
     :both(wave) => real == wave
-    :low_only(low) => real.low == low and plausible.coldest <= real.high <= plausible.warmest
-    :high_only(high) => real.high == high and plausible.coldest <= real.low <= plausible.warmest
+    :low_only(low) => real.low == low
+      and (plausible.coldest <= real.high <= plausible.warmest or low >= plausible.warmest)
+    :high_only(high) => real.high == high
+      and (plausible.coldest <= real.low <= plausible.warmest or high <= plausible.coldest)
     :neither => plausible.coldest <= real.low and real.high <= plausible.warmest
   }
 }
@@ -96,6 +112,47 @@ pub proof fn missing_day_is_bounded(real: Wave, plausible: Plausible, thresholds
   require could_be(real, :neither, plausible)
 
   claim if Readings.neither.heat(plausible, thresholds) returns bounds {
+    if real.heat(thresholds) returns heat { bounds.lower <= heat <= bounds.upper }
+  }
+}
+
+// Whether no cooler day has more heat than `real`, and no warmer day has less, when those are
+// rounded as bounds are. Proofs can't follow the trigonometry, so wave.tests and bounds.tests
+// check this instead.
+spec fn is_in_order(real: Wave, thresholds: Thresholds) -> Bool {
+  if real.heat(thresholds) returns heat {
+    is_above_cooler_days = every other: Wave {
+      if is_no_warmer(other, real) and other.heat(thresholds, :down) returns less { less <= heat }
+    }
+
+    is_below_warmer_days = every other: Wave {
+      if is_no_warmer(real, other) and other.heat(thresholds, :up) returns more { heat <= more }
+    }
+
+    is_above_cooler_days and is_below_warmer_days
+  }
+}
+
+// All that a day's bounds take for granted about its real weather.
+pub spec fn Readings.covers(
+  self,
+  real: Wave,
+  plausible: Plausible,
+  thresholds: Thresholds,
+) -> Bool {
+  could_be(real, self, plausible) and (self is :both(_) | :neither or is_in_order(real, thresholds))
+}
+
+// Whichever readings were lost, a day's real heat is within its bounds.
+pub proof fn day_is_bounded(
+  real: Wave,
+  readings: Readings,
+  plausible: Plausible,
+  thresholds: Thresholds,
+) {
+  require readings.covers(real, plausible, thresholds)
+
+  claim if readings.heat(plausible, thresholds) returns bounds {
     if real.heat(thresholds) returns heat { bounds.lower <= heat <= bounds.upper }
   }
 }

@@ -25,6 +25,17 @@ test "a reading that leaves the other no plausible room still gives a range" {
     == Bounds { lower: Wave { low: -90, high: 15 }.heat(vines), upper: 5 }
 }
 
+test "the range covers any possible reading just when there's no plausible room" {
+  expect spring_heat(:low_only(24.999999)).upper == 14.9999995
+  expect spring_heat(:low_only(27))
+    == Bounds { lower: 17, upper: Wave { low: 27, high: 140 }.heat(vines) }
+
+  summer = Plausible { coldest: 15, warmest: 40 }
+  expect Readings.high_only(15.000001).heat(summer, vines).lower == 5.0000005
+  expect Readings.high_only(12).heat(summer, vines)
+    == Bounds { lower: Wave { low: -90, high: 12 }.heat(vines), upper: 2 }
+}
+
 test "losing any readings leaves the real heat within the bounds" (
   real: Wave,
   thresholds: Thresholds,

@@ -53,6 +53,10 @@ test "any wave matches a sum of slices" (wave: Wave, thresholds: Thresholds) {
 // The bounds for a day with one reading rest on this.
 test "a warmer day never has less heat" (a: Wave, b: Wave, thresholds: Thresholds) {
   cooler = Wave { low: min(a.low, b.low), high: min(a.high, b.high) }
+  expect cooler.heat(thresholds, :down) <= a.heat(thresholds)
+  expect cooler.heat(thresholds) <= a.heat(thresholds, :up)
+
+  // With no lean, this holds except at the rare near-ties that bounds.tests searches for.
   expect cooler.heat(thresholds) <= a.heat(thresholds)
 }
 
