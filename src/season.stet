@@ -1,7 +1,7 @@
 // Running totals over every date of a season.
 import time { Date }
-import ./bounds { Bounds, Plausible, Readings }
-import ./wave { Thresholds }
+import ./bounds { Bounds, Plausible, Readings, day_is_bounded }
+import ./wave { Thresholds, Wave }
 
 // It includes both dates.
 pub data Season { first: Date, last: Date } where first.day_number() <= last.day_number()
@@ -21,6 +21,7 @@ pub fn Season.tally(
 
   // A date that wasn't recorded is a day with neither reading.
   claim every day in result { day.readings == (recorded.get(day.date) else :neither) }
+  claim every day in result { day.readings.heat(plausible, thresholds) returns _ }
   claim every day in result { day.heat == day.readings.heat(plausible, thresholds) }
 
   claim every at, day in result {
@@ -44,4 +45,66 @@ pub fn Season.tally(
   }
 
   days
+}
+
+// Whether `weather`, which has a wave for each of `days`, could be what really happened on them.
+pub spec fn could_have_been(
+  weather: [Wave],
+  days: [Day],
+  plausible: Plausible,
+  thresholds: Thresholds,
+) -> Bool {
+  weather.size == days.size
+    and every at, day in days { day.readings.covers(weather[at], plausible, thresholds) }
+}
+
+// Whatever was lost, the real running total is within the bounds on every day of the season.
+pub proof fn real_total_is_bounded(
+  weather: [Wave],
+  season: Season,
+  recorded: Map<Date, Readings>,
+  plausible: Plausible,
+  thresholds: Thresholds,
+) {
+  require every wave in weather { wave.heat(thresholds) returns _ }
+
+  claim if season.tally(recorded, plausible, thresholds) returns days {
+    if could_have_been(weather, days, plausible, thresholds) {
+      every at, day in days {
+        day.total.lower <= weather[..at + 1].sum(wave => wave.heat(thresholds)) <= day.total.upper
+      }
+    }
+  }
+
+  if season.tally(recorded, plausible, thresholds) returns days {
+    if could_have_been(weather, days, plausible, thresholds) {
+      prove every at, day in days {
+        day.heat.lower <= weather[at].heat(thresholds) <= day.heat.upper
+      } by {
+        day_is_bounded(weather[at], day.readings, plausible, thresholds)
+      }
+
+      prove every at, day in days {
+        day.total.lower <= weather[..at + 1].sum(wave => wave.heat(thresholds)) <= day.total.upper
+      } by {
+        bounds_add_up(weather[..at + 1], days[..at + 1], thresholds)
+      }
+    }
+  }
+}
+
+proof fn bounds_add_up(weather: [Wave], days: [Day], thresholds: Thresholds) {
+  require weather.size == days.size
+  require every wave in weather { wave.heat(thresholds) returns _ }
+  require every at, day in days {
+    day.heat.lower <= weather[at].heat(thresholds) <= day.heat.upper
+  }
+
+  claim days.sum(day => day.heat.lower)
+    <= weather.sum(wave => wave.heat(thresholds))
+    <= days.sum(day => day.heat.upper)
+
+  if days.size > 0 {
+    bounds_add_up(weather[..days.size - 1], days[..days.size - 1], thresholds)
+  }
 }

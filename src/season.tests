@@ -1,5 +1,4 @@
 import ./units { DegreeDays }
-import ./wave { Wave }
 
 const vines = Thresholds { base: 10, cutoff: 30 }
 const spring = Plausible { coldest: 5, warmest: 25 }

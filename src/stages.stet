@@ -1,7 +1,9 @@
 // Whether the vines have had enough heat for a stage, such as flowering.
 import time { Date }
-import ./season { Day }
+import ./bounds { Plausible, Readings }
+import ./season { Day, Season, could_have_been, real_total_is_bounded }
 import ./units { DegreeDays }
+import ./wave { Thresholds, Wave }
 
 pub type Target = DegreeDays where it > 0, "a target has to be above 0"
 pub data Stage { name: Text, target: Target }
@@ -40,4 +42,31 @@ pub fn judge(days: [Day], target: Target) -> Verdict {
   if total.lower < target { return :possible(days[earliest].date) }
   latest = days.find_where(day => day.total.lower >= target) else panic("the last day meets it")
   :reached(days[earliest].date, days[latest].date)
+}
+
+// The vines have really had the heat for a stage that's called reached, and really haven't for one
+// that's called not reached.
+pub proof fn verdict_is_true_of_real_weather(
+  weather: [Wave],
+  season: Season,
+  recorded: Map<Date, Readings>,
+  plausible: Plausible,
+  thresholds: Thresholds,
+  target: Target,
+) {
+  require every wave in weather { wave.heat(thresholds) returns _ }
+
+  claim if season.tally(recorded, plausible, thresholds) returns days {
+    if could_have_been(weather, days, plausible, thresholds)
+        and judge(days, target) returns verdict {
+      real_total = weather.sum(wave => wave.heat(thresholds))
+      match verdict {
+        :reached(_, _) => real_total >= target
+        :possible(_) => true
+        :not_reached => real_total < target
+      }
+    }
+  }
+
+  real_total_is_bounded(weather, season, recorded, plausible, thresholds)
 }
