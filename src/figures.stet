@@ -4,7 +4,9 @@ import ./units { DegreeDays, Temperature }
 
 type Figure = Decimal(2)
 
-spec fn exact(figure: Figure) -> Int { figure.units * 10_000_000 }
+const hundredth = 10_000_000  // This is in billionths, the units of DegreeDays.
+
+spec fn exact(figure: Figure) -> Int { figure.units * hundredth }
 
 fn rounded_down(heat: DegreeDays) -> Figure {
   claim exact(result) <= heat.units < exact(result + 0.01)
@@ -18,9 +20,27 @@ fn rounded_up(heat: DegreeDays) -> Figure {
   Figure.from_decimal(heat, :ceiling) else panic("fewer places always fit")
 }
 
+// Whether `text` gives the nearest hundredths that hold `bounds` between them, or just the lower
+// one if there's no range.
+spec fn shows(text: Str, bounds: Bounds) -> Bool {
+  any lower: Figure {
+    exact(lower) <= bounds.lower.units < exact(lower) + hundredth
+      and if bounds.lower == bounds.upper {
+        text == "{lower}"
+      } else {
+        any upper: Figure {
+          exact(upper) - hundredth < bounds.upper.units <= exact(upper)
+            and text == "{lower} to {upper}"
+        }
+      }
+  }
+}
+
 // A range is rounded outward. A single figure is rounded down like a lower bound, so that a total
 // never seems to meet a target that it's short of.
 pub fn heat(bounds: Bounds) -> Text {
+  claim shows(result, bounds)
+
   lower = rounded_down(bounds.lower)
   if bounds.lower == bounds.upper { "{lower}" } else { "{lower} to {rounded_up(bounds.upper)}" }
 }
