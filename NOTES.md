@@ -30,4 +30,6 @@
   winter. It's still marked, and counted as missing.
 - Blank lines and rows of empty cells are skipped. A mistake that refuses the file does so even if
   its row is outside the season.
+- Two rows for one date agree if they have the same usable readings and are suspect in the same
+  way, even if one says `M` and the other `-9999`. The note gives the first one's line.
 - Stages are listed in the order that they were given.

@@ -16,6 +16,8 @@ pub data Entry { readings: Readings, faults: List<Fault>, line: Int }
 pub data WeatherFile { entries: Map<Date, Entry> }
 
 pub fn WeatherFile.readings(self) -> Map<Date, Readings> {
+  claim every date: Date { result.get(date) == @entries.get(date)?.readings }
+
   Map.of_pairs(@entries.map((date, entry) => (date, entry.readings)))
 }
 
@@ -87,8 +89,18 @@ fn screen(low: Cell, high: Cell, line: Int) -> Entry {
   claim if low is not :blank and result.readings.low() is none { not result.faults.is_empty() }
   claim if high is not :blank and result.readings.high() is none { not result.faults.is_empty() }
 
-  // A sound pair is used.
+  // A sound pair is used, and so is a sound reading whose partner is blank or unusable.
   claim if low is :measured(a) and high is :measured(b) and a <= b { result.readings is :both(_) }
+  claim if low is :measured(a) and high is not :measured(_) { result.readings == :low_only(a) }
+  claim if high is :measured(b) and low is not :measured(_) { result.readings == :high_only(b) }
+
+  // Each fault is named just when it's there, once, and with the row's line.
+  claim result.faults.has(:bad_low) == (low is :unusable)
+  claim result.faults.has(:bad_high) == (high is :unusable)
+  claim result.faults.has(:low_above_high)
+    == (low is :measured(a) and high is :measured(b) and a > b)
+  claim every fault in result.faults { result.faults.count(each => each == fault) == 1 }
+  claim result.line == line
 
   var faults = List<Fault>()
   if low is :unusable { faults.push(:bad_low) }

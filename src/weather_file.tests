@@ -31,6 +31,16 @@ test "a suspect reading is left out, with the reason" {
   expect read_row("14,3") == (:neither, [:low_above_high])
 }
 
+test "the possible range includes its ends, and nothing past them" {
+  expect read_row("-90,140") == (:both(Wave { low: -90, high: 140 }), [])
+  expect read_row("-90.000001,140.000001") == (:neither, [:bad_low, :bad_high])
+}
+
+test "a row's line counts the blank lines and quoted line breaks above it" {
+  file = parse("date,low,high,remark\n\n2026-03-31,1,2,\"a\nb\"\n,,,\n2026-04-01,M,14,\n")
+  expect file.entries.get(april_first)?.line == 6
+}
+
 test "a spreadsheet's file is accepted" {
   file = parse("\u{feff}High,Rain, DATE ,Low\r\n14,\"a, b\",2026-04-01,3\r\n\r\n,,,\r\n")
   expect file.entries.map((date, entry) => (date, entry.readings))
@@ -41,6 +51,21 @@ test "a repeated date counts once, and has to agree" {
   start = "date,low,high\n2026-04-01,3,14\n2026-03-01,1,2\n"
   expect parse("{start}2026-04-01,3.0,14").entries.size == 2
   expect parse("{start}2026-04-01,3,15") fails Problem.conflict(_, 2, 4)
+}
+
+test "a repeated date can't hide a suspect reading behind a blank" {
+  (blank, suspect) = each(("3,", "3,M"), (",14", "M,14"), (",", "14,3"), ("M,", "M,M"))
+  (first, second) = each((blank, suspect), (suspect, blank))
+  expect parse("date,low,high\n2026-04-01,{first}\n2026-04-01,{second}") fails Problem.conflict(
+    _,
+    2,
+    3,
+  )
+}
+
+test "repeated rows that are suspect in the same way agree, and the first is named" {
+  file = parse("date,low,high\n2026-04-01,M,14\n2026-04-01,-9999,14")
+  expect file.entries.values() == [Entry { readings: :high_only(14), faults: [:bad_low], line: 2 }]
 }
 
 expect parse("") fails Problem.no_header
