@@ -95,6 +95,51 @@ test "a missing day is pointed out even if it can't have had any heat" with scen
   })
 }
 
+test "every kind of missing or suspect reading gets its note" with scenarios {
+  with_tool(() => {
+    // The first row is outside the season.
+    input = """
+      date,low,high
+      2026-04-30,M,M
+      2026-05-01,12,20
+      2026-05-02,12,
+      2026-05-03,12,999
+      2026-05-04,,20
+      2026-05-05,,
+      2026-05-06,,999
+      2026-05-07,M,20
+      2026-05-08,M,
+      2026-05-09,M,999
+      2026-05-10,20,12
+      2026-05-11,10,999
+      """
+    expected = """
+      Degree-days from 2026-05-01 to 2026-05-11, with base 10.0 and cutoff 30.0.
+      A missing reading is taken to be between 11.0 and 28.0.
+
+      date         low  high            day            total  note
+      2026-05-01  12.0  20.0           6.00             6.00
+      2026-05-02  12.0     ?  2.00 to 10.00    8.00 to 16.00  high missing
+      2026-05-03  12.0     ?  2.00 to 10.00   10.00 to 26.00  high missing; line 5: the high isn't a possible temperature
+      2026-05-04     ?  20.0  5.50 to 10.00   15.50 to 36.00  low missing
+      2026-05-05     ?     ?  1.00 to 18.00   16.50 to 54.00  both missing
+      2026-05-06     ?     ?  1.00 to 18.00   17.50 to 72.00  both missing; line 8: the high isn't a possible temperature
+      2026-05-07     ?  20.0  5.50 to 10.00   23.00 to 82.00  low missing; line 9: the low isn't a possible temperature
+      2026-05-08     ?     ?  1.00 to 18.00  24.00 to 100.00  both missing; line 10: the low isn't a possible temperature
+      2026-05-09     ?     ?  1.00 to 18.00  25.00 to 118.00  both missing; line 11: the low isn't a possible temperature; line 11: the high isn't a possible temperature
+      2026-05-10     ?     ?  1.00 to 18.00  26.00 to 136.00  both missing; line 12: the low is above the high
+      2026-05-11  10.0     ?   0.00 to 9.00  26.00 to 145.00  high missing; line 13: the high isn't a possible temperature; outside the plausible range
+
+      Total: 26.00 to 145.00 degree-days over 11 days, 10 with missing readings.
+      Warning: 1 day has a reading outside the plausible range, which was used as written.
+      If it's right, --coldest and --warmest may be too close together for the missing readings.
+
+      """
+    options = "--base 10 --cutoff 30 --coldest 11 --warmest 28 --from 2026-05-01"
+    expect run_command("- {options}", input: input) == CommandResult { stdout: expected }
+  })
+}
+
 test "a reading outside the plausible range is used, with a warning" with scenarios {
   with_tool(() => {
     input = "date,low,high\n2026-07-01,12,28\n2026-07-02,11,20\n2026-07-03,,29"

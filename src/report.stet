@@ -54,6 +54,12 @@ fn reading_cell(reading: Temperature?) -> Text {
 }
 
 fn notes(day: Day, file: WeatherFile, plausible: Plausible) -> List<Text> {
+  // A day that lacks a reading is always marked, and every fault is given with its line.
+  claim if day.readings is not :both(_) { not result.is_empty() }
+  claim if file.entries.get(day.date) is some(row) {
+    every fault in row.faults { result.has("line {row.line}: {fault.note}") }
+  }
+
   entry = file.entries.get(day.date) else return ["not in the file"]
   var found = List<Text>()
   match day.readings {
