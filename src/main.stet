@@ -40,6 +40,27 @@ Options is cli.Cli {
 type SeasonError = no_dates | backward(first: Date, last: Date)
 
 fn choose_season(options: Options, file: WeatherFile) -> Season {
+  // Each end is the date that was asked for, or else one of the file's that leaves out no row.
+  claim if succeeds {
+    if options.first is some(asked) {
+      result.first == asked
+    } else {
+      file.entries.has(result.first)
+        and every date, _ in file.entries { result.first.day_number() <= date.day_number() }
+    }
+  }
+
+  claim if succeeds {
+    if options.last is some(asked) {
+      result.last == asked
+    } else {
+      file.entries.has(result.last)
+        and every date, _ in file.entries { date.day_number() <= result.last.day_number() }
+    }
+  }
+
+  claim if options.first is none and options.last is none and file.entries.size > 0 { succeeds }
+
   dates = file.entries.keys()
   first = options.first else dates.min() else fail SeasonError.no_dates
   last = options.last else dates.max() else fail SeasonError.no_dates

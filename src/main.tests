@@ -165,6 +165,8 @@ test "a mistake in the file exits with 1" with scenarios {
       == refusal(1, "the first line has to name the columns date, low and high")
     expect run_command("- {settings}", input: "date,low,high")
       == refusal(1, "the file has no days, so give both --from and --to")
+    expect run_command("- {settings} --from 2026-05-01", input: "date,low,high")
+      == refusal(1, "the file has no days, so give both --from and --to")
     expect run_command("- {settings}", input: "{may}\n8 May,1,2")
       == refusal(1, "line 8: expected a date, written as YYYY-MM-DD")
     expect run_command("- {settings}", input: "{may}\n2026-05-01,1,2")
