@@ -50,6 +50,27 @@ test "any wave matches a sum of slices" (wave: Wave, thresholds: Thresholds) {
   expect matches_slices(wave, thresholds)
 }
 
+// Integrates the rising half of the wave between the angles at which it meets the two thresholds.
+fn textbook_heat(wave: Wave, thresholds: Thresholds) -> F64 {
+  (base, cutoff) = (F64(thresholds.base), F64(thresholds.cutoff))
+  mean = F64(wave.low + wave.high) / 2.0
+  amplitude = F64(wave.high - wave.low) / 2.0
+  if wave.low == wave.high { return mean.clamp(base, cutoff) - base }
+  start = ((base - mean) / amplitude).clamp(-1.0, 1.0).asin()
+  end = ((cutoff - mean) / amplitude).clamp(-1.0, 1.0).asin()
+  between = (mean - base) * (end - start) + amplitude * (start.cos() - end.cos())
+  (between + (cutoff - base) * (pi / 2.0 - end)) / pi
+}
+
+// Slices are only good to a millionth, but stages are judged to a billionth.
+test "any wave's heat is right to the nearest billionth" (wave: Wave, thresholds: Thresholds) {
+  // This is half a billionth, and a trillionth each for a lean and for float error.
+  allowed = 0.502e-9
+  for lean in Lean.all {
+    expect (F64(wave.heat(thresholds, lean)) - textbook_heat(wave, thresholds)).abs() <= allowed
+  }
+}
+
 // The bounds for a day with one reading rest on this.
 test "a warmer day never has less heat" (a: Wave, b: Wave, thresholds: Thresholds) {
   cooler = Wave { low: min(a.low, b.low), high: min(a.high, b.high) }
