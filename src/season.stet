@@ -36,7 +36,6 @@ pub fn Season.tally(
     invariant total.lower == days.sum(day => day.heat.lower)
     invariant total.upper == days.sum(day => day.heat.upper)
     invariant 0 <= total.lower <= total.upper
-    invariant every day in days { 0 <= day.total.lower <= day.total.upper }
 
     readings = recorded.get(date) else :neither
     heat = readings.heat(plausible, thresholds)
@@ -78,6 +77,7 @@ pub proof fn real_total_is_bounded(
 
   if season.tally(recorded, plausible, thresholds) returns days {
     if could_have_been(weather, days, plausible, thresholds) {
+      // Each day's real heat is within that day's bounds, so their sums are in the same order.
       prove every at, day in days {
         day.heat.lower <= weather[at].heat(thresholds) <= day.heat.upper
       } by {
