@@ -36,6 +36,14 @@ test "the range covers any possible reading just when there's no plausible room"
     == Bounds { lower: Wave { low: -90, high: 12 }.heat(vines), upper: 2 }
 }
 
+test "either reading is implausible when it's past either end of the range" {
+  cases: List<(Temperature, Bool)> = [(4.999999, true), (5, false), (25, false), (25.000001, true)]
+  for (reading, is_outside) in cases {
+    expect Readings.low_only(reading).has_implausible(spring) == is_outside
+    expect Readings.high_only(reading).has_implausible(spring) == is_outside
+  }
+}
+
 test "losing any readings leaves the real heat within the bounds" (
   real: Wave,
   thresholds: Thresholds,

@@ -62,6 +62,20 @@ test "gives a verdict on each stage" with scenarios {
   })
 }
 
+test "stages are listed in the order that they were given" with scenarios {
+  with_tool(() => {
+    expected = """
+      stage  target  status
+      b           9  reached on 2026-05-02
+      c         100  not yet
+      a           1  reached on 2026-05-01
+
+      """
+    output = run_command("may {settings} --stage b=9 --stage c=100 --stage a=1").stdout
+    expect output.ends_with(expected)
+  })
+}
+
 test "a stage needs a name and a target" with scenarios {
   with_tool(() => {
     expect run_command("may {settings} --stage 350")
@@ -161,6 +175,8 @@ test "a reading outside the plausible range is used, with a warning" with scenar
 
 test "a mistake in the file exits with 1" with scenarios {
   with_tool(() => {
+    scenarios.write_file("utf16", [0xff, 0xfe])
+    expect run_command("utf16 {settings}") == refusal(1, "the file isn't UTF-8 text")
     expect run_command("- {settings}", input: "day,min,max")
       == refusal(1, "the first line has to name the columns date, low and high")
     expect run_command("- {settings}", input: "date,low,high")

@@ -10,6 +10,7 @@ test "readings are read as they're written" {
   expect read_row("-2.5,14") == (:both(Wave { low: -2.5, high: 14 }), [])
   expect read_row(" 0 , +0 ") == (:both(Wave { low: 0, high: 0 }), [])
   expect read_row("0.1,12.777777777777779") == (:both(Wave { low: 0.1, high: 12.777778 }), [])
+  expect read_row("0.1,12.222222222222221") == (:both(Wave { low: 0.1, high: 12.222222 }), [])
 }
 
 test "any pair of temperatures reads back exactly" (wave: Wave) {
@@ -67,6 +68,8 @@ test "repeated rows that are suspect in the same way agree, and the first is nam
   file = parse("date,low,high\n2026-04-01,M,14\n2026-04-01,-9999,14")
   expect file.entries.values() == [Entry { readings: :high_only(14), faults: [:bad_low], line: 2 }]
 }
+
+expect parse("low, high, date\n3, 14, 2026-04-01 ").entries.keys() == [april_first]
 
 expect parse("") fails Problem.no_header
 expect parse("2026-04-01,3,14") fails Problem.no_header
