@@ -72,22 +72,43 @@ Dates are YYYY-MM-DD, and rows can be in any order. Give `-` as the file to read
 
 ## What's proved, and what's tested
 
+Here a day's heat means its area as this program works it out, to a billionth. The proofs are about
+runs that finish, and don't rule out a crash.
+
 **Proved:**
-- Every date of the season is tallied once, in order, and a date that wasn't recorded is a day with
-  no readings. The running bounds are the exact sums of the daily bounds.
+- Once a row's two cells are read, no reading is changed, and a sound one is dropped only if the low
+  is above the high. Each fault is recorded just when it's there.
+- The season runs between the dates that were asked for. An end that wasn't given is the file's
+  earliest or latest date.
+- Every date of the season is tallied once, in order, with the readings that were kept for it. A
+  date that wasn't recorded is a day with no readings. The running bounds are the exact sums of the
+  daily bounds.
+- A day that crosses neither threshold gets its exact area.
 - A day with no readings ranges from the heat of a steady coldest day to that of a steady warmest.
+- A day with only a low ranges from a steady day at that low to one whose high is `--warmest`, or
+  140 if the low is already that warm. A day with only a high ranges from one whose low is
+  `--coldest`, or -90 if the high is already that cold, to a steady day at that high.
 - A stage is reached exactly when the final lower bound meets its target, and possible exactly when
   only the upper bound does. Its dates are the first on which each bound met the target.
-- A day that crosses neither threshold gets its exact area.
-- Screening a row's two cells never changes a reading, and never drops one without recording a fault.
-- Rounding down or up for display goes the right way, by less than a hundredth.
+- The text for a range has its lower bound rounded down and its upper bound rounded up, each by less
+  than a hundredth. It's a single figure, rounded down, just when the bounds are equal.
+- A day that lacks a reading always has a note, and its notes give each recorded fault and its line.
 
 **Checked on every call:** a day's heat is between that of a steady day at its low and one at its
-high. Given that, it's proved that any plausible weather on a day with no readings is within that
-day's bounds.
+high. If it weren't, the program would stop without a report.
+
+**Proved, given that check,** for any real weather that agrees with the readings that were kept, and
+was plausible where there's none:
+- The real running total is within the bounds on every day of the season.
+- The real total has met the target of a stage that's reached, and is short of one that's "not yet".
+
+If the season has a day with just one reading, these two also assume that a warmer day never has
+less heat, with bounds rounded as NOTES.md says. That is only tested.
 
 **Only tested:**
 - The area of a day that crosses a threshold. It comes from a closed formula in floating point, and
-  is compared with a sum of thin slices and with the textbook formulas.
-- That a warmer day never has less heat, on which the bounds for a day with one reading rest.
-- Reading the file and the options, and putting the right figures and notes in the report.
+  is compared with a sum of thin slices, and to the nearest billionth with the textbook formulas.
+- That a warmer day never has less heat, including at the points where rounding is about to tip.
+- Reading the options, and reading the file: its cells, dates, line numbers and repeated rows.
+- The warning about a reading outside the plausible range.
+- The report's wording, and putting each figure, note and verdict in its place.
