@@ -48,6 +48,11 @@ test "a spreadsheet's file is accepted" {
     == [(april_first, :both(Wave { low: 3, high: 14 }))]
 }
 
+test "other columns are ignored even if they share a name" {
+  file = parse("date,low,qc,high,qc\n2026-04-01,3,Y,14,Y\n")
+  expect file.readings().get(april_first) == :both(Wave { low: 3, high: 14 })
+}
+
 test "a repeated date counts once, and has to agree" {
   start = "date,low,high\n2026-04-01,3,14\n2026-03-01,1,2\n"
   expect parse("{start}2026-04-01,3.0,14").entries.size == 2
