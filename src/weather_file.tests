@@ -53,6 +53,30 @@ test "other columns are ignored even if they share a name" {
   expect file.readings().get(april_first) == :both(Wave { low: 3, high: 14 })
 }
 
+table OtherName | heading: Str {
+  empty         | ""
+  space         | " "
+  flag          | "qc"
+  capitals      | "QC"
+  low_flag      | "low qc"
+}
+
+data OtherColumn { position: u8, name: OtherName, cell: Text }
+
+test "other columns change nothing, whatever they're called or hold" (others: List<OtherColumn>) {
+  var header: List<Text> = ["date", "low", "high"], row: List<Text> = ["2026-04-01", "3", "14"]
+  for other in others {
+    at = Int(other.position) % (header.size + 1)
+    header.insert(at, other.name.heading)
+    row.insert(at, other.cell)
+  }
+
+  var writer = csv.Writer.for_programs(',')
+  writer.write_row(header)
+  writer.write_row(row)
+  expect parse(writer.take_text()) == parse("date,low,high\n2026-04-01,3,14")
+}
+
 test "a repeated date counts once, and has to agree" {
   start = "date,low,high\n2026-04-01,3,14\n2026-03-01,1,2\n"
   expect parse("{start}2026-04-01,3.0,14").entries.size == 2
