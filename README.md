@@ -57,8 +57,9 @@ the file, and with 2 for a wrong option, a file that can't be read or output tha
 
 ## The file
 
-It's CSV, with a header that names `date`, `low` and `high` in any order. Other columns are ignored.
-Dates are YYYY-MM-DD, and rows can be in any order. Give `-` as the file to read standard input.
+It's CSV in UTF-8, with a header that names `date`, `low` and `high` once each, in any order. Other
+columns are ignored. Dates are YYYY-MM-DD, and rows can be in any order. Give `-` as the file to
+read standard input.
 
 | The file has | What happens |
 |-|-|

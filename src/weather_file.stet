@@ -45,15 +45,21 @@ pub fn parse(bytes: [u8]) -> WeatherFile {
   parse_rows(text) catch csv.ParseError(error) { fail Problem.bad_csv(error) }
 }
 
+// This matches columns to names itself, since csv.named_reader has rules for the ignored ones too.
 fn parse_rows(text: Str) -> WeatherFile {
-  var rows = csv.named_reader(text, ',')
-  rows.rename_columns(name => name.trim().lower_ascii())
-  date_column = rows.names.find("date") else fail Problem.no_header
-  low_column = rows.names.find("low") else fail Problem.no_header
-  high_column = rows.names.find("high") else fail Problem.no_header
+  var rows = csv.reader(text, ',')
+  if not rows.next() { fail Problem.no_header }
+  names = rows.row.map(name => name.trim().lower_ascii())
+  date_column = find_column(names, "date", rows.line)
+  low_column = find_column(names, "low", rows.line)
+  high_column = find_column(names, "high", rows.line)
 
   var entries = Map<Date, Entry>()
   while rows.next() {
+    if rows.row.size != names.size {
+      fail csv.ParseError { line: rows.line, kind: :wrong_cell_count }
+    }
+
     // Spreadsheets leave such rows at the end.
     if rows.row.all(cell => cell.is_blank()) { continue }
     date = Date.read(rows.row[date_column].trim()) else fail Problem.bad_date(rows.line)
@@ -65,6 +71,11 @@ fn parse_rows(text: Str) -> WeatherFile {
   }
 
   WeatherFile { entries }
+}
+
+fn find_column(names: [Text], name: Str, line: Size) -> Size {
+  if names.count(each => each == name) > 1 { fail csv.ParseError { line, kind: :duplicate_column } }
+  names.find(name) else fail Problem.no_header
 }
 
 type Cell = measured(Temperature) | blank | unusable

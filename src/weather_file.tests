@@ -77,6 +77,14 @@ test "other columns change nothing, whatever they're called or hold" (others: Li
   expect parse(writer.take_text()) == parse("date,low,high\n2026-04-01,3,14")
 }
 
+test "a column that's read can't be there twice" {
+  name = each("date", "Low", " high")
+  expect parse("\ndate,low,high,{name}\n") fails Problem.bad_csv(csv.ParseError {
+    line: 2,
+    kind: :duplicate_column,
+  })
+}
+
 test "a repeated date counts once, and has to agree" {
   start = "date,low,high\n2026-04-01,3,14\n2026-03-01,1,2\n"
   expect parse("{start}2026-04-01,3.0,14").entries.size == 2
