@@ -48,6 +48,14 @@ test "a spreadsheet's file is accepted" {
     == [(april_first, :both(Wave { low: 3, high: 14 }))]
 }
 
+test "a last line that holds only a space is skipped" {
+  expect parse("date,low,high\n2026-04-01,3,14\n \n").entries.keys() == [april_first]
+}
+
+test "an empty spreadsheet row above the header is skipped" {
+  expect parse(",,\ndate,low,high\n2026-04-01,3,14\n").entries.keys() == [april_first]
+}
+
 test "other columns are ignored even if they share a name" {
   file = parse("date,low,qc,high,qc\n2026-04-01,3,Y,14,Y\n")
   expect file.readings().get(april_first) == :both(Wave { low: 3, high: 14 })
