@@ -56,6 +56,32 @@ test "an empty spreadsheet row above the header is skipped" {
   expect parse(",,\ndate,low,high\n2026-04-01,3,14\n").entries.keys() == [april_first]
 }
 
+table BlankCell | written: Str {
+  empty         | ""
+  spaces        | "  "
+  tab           | "\t"
+  quoted        | `""`
+}
+
+data BlankLine { position: u8, cells: List<BlankCell> }
+
+test "blank lines change only line numbers, wherever they are and however wide" (
+  blanks: List<BlankLine>,
+  is_crlf: Bool,
+) {
+  row = "2026-04-01,M,14"
+  var lines: List<Text> = ["date,low,high", "2026-03-31,1,2", row]
+  plain = parse(lines.join("\n"))
+  for blank in blanks {
+    at = Int(blank.position) % (lines.size + 1)
+    lines.insert(at, blank.cells.map(cell => cell.written).join(","))
+  }
+
+  file = parse(lines.join(if is_crlf { "\r\n" } else { "\n" }))
+  expect file.readings() == plain.readings()
+  expect file.entries.get(april_first)?.line == lines.find(row).map(at => at + 1)
+}
+
 test "other columns are ignored even if they share a name" {
   file = parse("date,low,qc,high,qc\n2026-04-01,3,Y,14,Y\n")
   expect file.readings().get(april_first) == :both(Wave { low: 3, high: 14 })
