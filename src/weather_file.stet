@@ -48,20 +48,18 @@ pub fn parse(bytes: [u8]) -> WeatherFile {
 // This matches columns to names itself, since csv.named_reader has rules for the ignored ones too.
 fn parse_rows(text: Str) -> WeatherFile {
   var rows = csv.reader(text, ',')
-  if not rows.next() { fail Problem.no_header }
+  if not next_row(edit rows) { fail Problem.no_header }
   names = rows.row.map(name => name.trim().lower_ascii())
   date_column = find_column(names, "date", rows.line)
   low_column = find_column(names, "low", rows.line)
   high_column = find_column(names, "high", rows.line)
 
   var entries = Map<Date, Entry>()
-  while rows.next() {
+  while next_row(edit rows) {
     if rows.row.size != names.size {
       fail csv.ParseError { line: rows.line, kind: :wrong_cell_count }
     }
 
-    // Spreadsheets leave such rows at the end.
-    if rows.row.all(cell => cell.is_blank()) { continue }
     date = Date.read(rows.row[date_column].trim()) else fail Problem.bad_date(rows.line)
     entry = screen(read_cell(rows.row[low_column]), read_cell(rows.row[high_column]), rows.line)
     earlier = entries.get_or_insert(date, entry)
@@ -71,6 +69,15 @@ fn parse_rows(text: Str) -> WeatherFile {
   }
 
   WeatherFile { entries }
+}
+
+// Skips rows with nothing in them, which spreadsheets and editors leave behind.
+fn next_row(edit rows: csv.Reader) -> Bool {
+  while rows.next() {
+    if rows.row.any(cell => not cell.is_blank()) { return true }
+  }
+
+  false
 }
 
 fn find_column(names: [Text], name: Str, line: Size) -> Size {
