@@ -173,6 +173,24 @@ test "a reading outside the plausible range is used, with a warning" with scenar
   })
 }
 
+test "a day says so if its missing reading wasn't kept to the plausible range" with scenarios {
+  with_tool(() => {
+    input = "date,low,high\n2026-07-01,25,\n2026-07-02,,15"
+    expected = """
+      A missing reading is taken to be between 15.0 and 25.0.
+
+      date         low  high             day           total  note
+      2026-07-01  25.0     ?  15.00 to 19.56  15.00 to 19.56  high missing; taken to be between 25.0 and 140.0 instead
+      2026-07-02     ?  15.0    0.46 to 5.00  15.46 to 24.56  low missing; taken to be between -90.0 and 15.0 instead
+
+      Total: 15.46 to 24.56 degree-days over 2 days, 2 with missing readings.
+
+      """
+    expect run_command("- --base 10 --cutoff 30 --coldest 15 --warmest 25", input: input).stdout
+      .ends_with(expected)
+  })
+}
+
 test "a mistake in the file exits with 1" with scenarios {
   with_tool(() => {
     scenarios.write_file("utf16", [0xff, 0xfe])
