@@ -68,6 +68,7 @@ read standard input.
 | A reading that isn't a number from -90 to 140, such as `M` or `-9999` | It's treated as missing, and the note gives its line. |
 | A low above its high | Both are treated as missing, and the note gives their line. |
 | A reading outside the plausible range | It's used as written, with a warning. |
+| Only one reading, which is at or past an end of the plausible range | The missing one may be allowed outside that range too. If so, the note says how far. |
 | A date twice | It counts once if the rows agree. Otherwise the file is refused. |
 | A date that can't be read, or a row with the wrong number of cells | The file is refused. |
 
@@ -111,5 +112,6 @@ less heat, with bounds rounded as NOTES.md says. That is only tested.
   is compared with a sum of thin slices, and to the nearest billionth with the textbook formulas.
 - That a warmer day never has less heat, including at the points where rounding is about to tip.
 - Reading the options, and reading the file: its cells, dates, line numbers and repeated rows.
-- The warning about a reading outside the plausible range.
+- The warning about a reading outside the plausible range, and the note on a missing one that's
+  allowed outside it.
 - The report's wording, and putting each figure, note and verdict in its place.

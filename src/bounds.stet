@@ -60,6 +60,19 @@ fn Readings.extremes(self, plausible: Plausible) -> (Wave, Wave) {
   }
 }
 
+// The least and the most that a day's one missing reading is taken to be, if that goes beyond the
+// plausible range.
+pub fn Readings.unusual_range(self, plausible: Plausible) -> (Temperature, Temperature)? {
+  (coolest, warmest) = @extremes(plausible)
+  (least, most) = match self {
+    :low_only(_) => (coolest.high, warmest.high)
+    :high_only(_) => (coolest.low, warmest.low)
+    :both(_) | :neither => return none
+  }
+
+  if plausible.has(least) and plausible.has(most) { none } else { (least, most) }
+}
+
 fn steady(temperature: Temperature) -> Wave { Wave { low: temperature, high: temperature } }
 
 pub fn Readings.heat(self, plausible: Plausible, thresholds: Thresholds) -> Bounds {

@@ -142,7 +142,7 @@ test "every kind of missing or suspect reading gets its note" with scenarios {
       2026-05-08     ?     ?  1.00 to 18.00  24.00 to 100.00  both missing; line 10: the low isn't a possible temperature
       2026-05-09     ?     ?  1.00 to 18.00  25.00 to 118.00  both missing; line 11: the low isn't a possible temperature; line 11: the high isn't a possible temperature
       2026-05-10     ?     ?  1.00 to 18.00  26.00 to 136.00  both missing; line 12: the low is above the high
-      2026-05-11  10.0     ?   0.00 to 9.00  26.00 to 145.00  high missing; line 13: the high isn't a possible temperature; outside the plausible range
+      2026-05-11  10.0     ?   0.00 to 9.00  26.00 to 145.00  high missing; taken to be between 10.0 and 28.0 instead; line 13: the high isn't a possible temperature; outside the plausible range
 
       Total: 26.00 to 145.00 degree-days over 11 days, 10 with missing readings.
       Warning: 1 day has a reading outside the plausible range, which was used as written.
@@ -161,7 +161,7 @@ test "a reading outside the plausible range is used, with a warning" with scenar
       date         low  high             day           total  note
       2026-07-01  12.0  28.0           10.00           10.00
       2026-07-02  11.0  20.0            5.50           15.50  outside the plausible range
-      2026-07-03     ?  29.0  10.50 to 19.00  26.00 to 34.50  low missing; outside the plausible range
+      2026-07-03     ?  29.0  10.50 to 19.00  26.00 to 34.50  low missing; taken to be between 12.0 and 29.0 instead; outside the plausible range
 
       Total: 26.00 to 34.50 degree-days over 3 days, 1 with missing readings.
       Warning: 2 days have a reading outside the plausible range, which was used as written.

@@ -27,10 +27,12 @@ pub fn write(
 
 fn heading(dates: Season, plausible: Plausible, thresholds: Thresholds) -> Text {
   (base, cutoff) = (figures.temperature(thresholds.base), figures.temperature(thresholds.cutoff))
-  coldest = figures.temperature(plausible.coldest)
-  warmest = figures.temperature(plausible.warmest)
   "Degree-days from {dates.first} to {dates.last}, with base {base} and cutoff {cutoff}.\n"
-    + "A missing reading is taken to be between {coldest} and {warmest}.\n"
+    + "A missing reading is {taken_to_be(plausible.coldest, plausible.warmest)}.\n"
+}
+
+fn taken_to_be(least: Temperature, most: Temperature) -> Text {
+  "taken to be between {figures.temperature(least)} and {figures.temperature(most)}"
 }
 
 fn daily_table(days: [Day], file: WeatherFile, plausible: Plausible) -> Text {
@@ -67,6 +69,10 @@ fn notes(day: Day, file: WeatherFile, plausible: Plausible) -> List<Text> {
     :low_only(_) => found.push("high missing")
     :high_only(_) => found.push("low missing")
     :neither => found.push("both missing")
+  }
+
+  if day.readings.unusual_range(plausible) is some((least, most)) {
+    found.push("{taken_to_be(least, most)} instead")
   }
 
   for fault in entry.faults { found.push("line {entry.line}: {fault.note}") }
