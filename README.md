@@ -81,7 +81,8 @@ runs that finish, and don't rule out a crash.
 - Once a row's two cells are read, no reading is changed, and a sound one is dropped only if the low
   is above the high. Each fault is recorded just when it's there.
 - The season runs between the dates that were asked for. An end that wasn't given is the file's
-  earliest or latest date.
+  earliest or latest date. It's refused only if it would end before it starts, or there's no date to
+  take an end from.
 - Every date of the season is tallied once, in order, with the readings that were kept for it. A
   date that wasn't recorded is a day with no readings. The running bounds are the exact sums of the
   daily bounds.

@@ -39,6 +39,11 @@ Options is cli.Cli {
 
 type SeasonError = no_dates | backward(first: Date, last: Date)
 
+spec fn Options.allows(self, date: Date) -> Bool {
+  (if @first is some(from) { from.day_number() <= date.day_number() })
+    and (if @last is some(to) { date.day_number() <= to.day_number() })
+}
+
 fn choose_season(options: Options, file: WeatherFile) -> Season {
   // Each end is the date that was asked for, or else one of the file's that leaves out no row.
   claim if succeeds {
@@ -59,7 +64,14 @@ fn choose_season(options: Options, file: WeatherFile) -> Season {
     }
   }
 
-  claim if options.first is none and options.last is none and file.entries.size > 0 { succeeds }
+  // It's refused only if it's backward, or has an open end and none of the file's dates.
+  claim if options.first is some(from) and options.last is some(to) {
+    succeeds == (from.day_number() <= to.day_number())
+  }
+
+  claim if options.first is none or options.last is none {
+    succeeds == any date, _ in file.entries { options.allows(date) }
+  }
 
   dates = file.entries.keys()
   first = options.first else dates.min() else fail SeasonError.no_dates
