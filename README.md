@@ -78,8 +78,8 @@ Here a day's heat means its area as this program works it out, to a billionth. T
 runs that finish, and don't rule out a crash.
 
 **Proved:**
-- Once a row's two cells are read, no reading is changed, and a sound one is dropped only if the low
-  is above the high. Each fault is recorded just when it's there.
+- Once a row's two cells are read, no reading is changed, and sound ones are dropped just when the
+  low is above the high. Each fault is recorded just when it's there.
 - The season runs between the dates that were asked for. An end that wasn't given is the file's
   earliest or latest date. It's refused only if it would end before it starts, or there's no date to
   take an end from.

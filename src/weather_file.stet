@@ -112,6 +112,9 @@ fn screen(low: Cell, high: Cell, line: Int) -> Entry {
   claim if low is :measured(a) and high is not :measured(_) { result.readings == :low_only(a) }
   claim if high is :measured(b) and low is not :measured(_) { result.readings == :high_only(b) }
 
+  // Neither of a pair that's upside down is trusted.
+  claim if low is :measured(a) and high is :measured(b) and a > b { result.readings == :neither }
+
   // Each fault is named just when it's there, once, and with the row's line.
   claim result.faults.has(:bad_low) == (low is :unusable)
   claim result.faults.has(:bad_high) == (high is :unusable)
