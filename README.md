@@ -70,7 +70,7 @@ read standard input.
 | A reading outside the plausible range | It's used as written, with a warning. |
 | Only one reading, which is at or past an end of the plausible range | The missing one may be allowed outside that range too. If so, the note says how far. |
 | A date twice | It counts once if the rows agree. Otherwise the file is refused. |
-| A date that can't be read, or a row with the wrong number of cells | The file is refused. |
+| A date that can't be read, a row with the wrong number of cells, or a stray quote | The file is refused. |
 
 ## What's proved, and what's tested
 
