@@ -97,7 +97,7 @@ table OtherName | heading: Str {
 
 data OtherColumn { position: u8, name: OtherName, cell: Text }
 
-test "other columns change nothing, whatever they're called or hold" (others: List<OtherColumn>) {
+test "other columns change nothing, unless a cell may hide rows" (others: List<OtherColumn>) {
   var header: List<Text> = ["date", "low", "high"], row: List<Text> = ["2026-04-01", "3", "14"]
   for other in others {
     at = Int(other.position) % (header.size + 1)
@@ -108,7 +108,119 @@ test "other columns change nothing, whatever they're called or hold" (others: Li
   var writer = csv.Writer.for_programs(',')
   writer.write_row(header)
   writer.write_row(row)
-  expect parse(writer.take_text()) == parse("date,low,high\n2026-04-01,3,14")
+  text = writer.take_text()
+  if others.any(other => should_be_refused(other.cell)) {
+    expect refusal_of(text) == hidden_rows_message(2)
+  } else {
+    expect parse(text) == parse("date,low,high\n2026-04-01,3,14")
+  }
+}
+
+// A slow model of the README's rule for a cell that spans lines.
+fn should_be_refused(cell: Str) -> Bool {
+  if not cell.contains("\n") { return false }
+  for at in 0..cell.size {
+    stretch = cell.bytes[at..].first_items(10)
+    if stretch.split('-').map(part => part.size) == [4, 2, 2]
+        and stretch.count(byte => byte is '0'..='9') == 8 {
+      return true
+    }
+  }
+
+  false
+}
+
+fn refusal_of(text: Str) -> Text? {
+  _ = parse(text) catch problem { return problem.message() }
+  none
+}
+
+fn hidden_rows_message(line: Int) -> Text {
+  "line {line}: a quoted cell spans lines and holds a date, so it may hide rows"
+}
+
+table Remark    | written: Str {
+  empty         | ""
+  word          | "sun"
+  ditto         | `"`
+  spaced_ditto  | `" `
+  doubled_ditto | `""`
+  quoted_ditto  | `""""`
+  dated         | `"sprayed, next on 2026-05-12"`
+  two_lines     | "\"frost,\nthen sun\""
+}
+
+type Column = date | low | high | remark
+data RemarkedDay { wave: Wave, remark: Remark }
+
+test "either every row counts with its own readings, or a ditto mark gets the file refused" (
+  order: [u8; 4],
+  heading: Remark,
+  days: List<RemarkedDay>,
+  is_crlf: Bool,
+) {
+  columns = Column.all.sorted_by(column => order[Int(column)])
+  header = columns.map(column => if column is :remark { heading.written } else { column.name })
+  var text = header.join(","), expected = Map<Date, Readings>()
+  for at, day in days {
+    date = april_first.plus_days(at) else panic("the list of days is short")
+    expected[date] = :both(day.wave)
+    cells = columns.map(column => match column {
+      :date => "{date}"
+      :low => "{day.wave.low}"
+      :high => "{day.wave.high}"
+      :remark => "{day.remark.written}"
+    })
+
+    text.add("\n{cells.join(",")}")
+  }
+
+  file = parse(if is_crlf { text.replace("\n", "\r\n") } else { text }) catch _ {
+    remarks = [heading] + days.map(day => day.remark)
+    expect remarks.has(:ditto) or remarks.has(:spaced_ditto)
+    return
+  }
+
+  expect file.readings() == expected
+}
+
+// Pieces of a cell, which can also make a date between them.
+table Piece       | written: Str {
+  date            | "2026-05-03"
+  impossible_date | "0000-99-99"
+  short_year      | "026-05-03"
+  short_month     | "2026-5-03"
+  short_day       | "2026-05-3"
+  slashes         | "2026/05/03"
+  letters         | "YYYY-MM-DD"
+  digit           | "7"
+  hyphen          | "-"
+  accent          | "é"
+  comma           | ","
+  quote           | `""`
+  lf              | "\n"
+  crlf            | "\r\n"
+  lone_cr         | "\r"
+}
+
+test "a remark is refused just when it spans lines and holds a date" (
+  pieces: List<Piece>,
+  is_heading: Bool,
+) {
+  cell = pieces.map(piece => piece.written).join("")
+  (heading, remark) = if is_heading { (cell[..], "") } else { ("", cell[..]) }
+  text = "\ndate,low,\"{heading}\",high\n2026-04-01,3,\"{remark}\",14\n"
+  if should_be_refused(cell) {
+    expect refusal_of(text) == hidden_rows_message(if is_heading { 2 } else { 3 })
+  } else {
+    expect parse(text).readings() == parse("date,low,high\n2026-04-01,3,14").readings()
+  }
+}
+
+test "the date, the low and the high can't hide rows either" {
+  cell = each("\"2026-04-01\n\"", "\"\r\n2026-04-01\"")
+  row = each("{cell},3,14", "2026-04-01,{cell},14", "2026-04-01,3,{cell}")
+  expect refusal_of("date,low,high\n{row}") == hidden_rows_message(2)
 }
 
 test "a column that's read can't be there twice" {
