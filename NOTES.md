@@ -12,10 +12,6 @@
   the high may be too. The same goes for a missing low, the other way round. The cost is a wider
   range: with base 10, cutoff 30 and warmest 25, a low of 24.9 gives 14.90 to 14.95, but one of 25
   gives 15.00 to 19.56. The alternative is to keep to the plausible range wherever a day can.
-- **Should a quoted cell be allowed to span lines?** It is, as in any CSV, so that a spreadsheet's
-  remarks can. But if two rows each have a ditto mark (`"`) typed as a remark, everything between
-  the marks is one cell. The later rows are lost, and if the remark comes before the readings, the
-  first date gets the last one's readings, with no warning. The alternative is to refuse the file.
 - **Should a last line with no line break be trusted?** It is, since many files end that way. But a
   file that's cut short can turn a high of 25 into 2, with no warning. The alternative is to warn.
 - **Do two rows for one date agree if they're suspect in the same way?** They do if their usable
@@ -33,6 +29,10 @@
 5. Rounding for display never narrows a range, or shows more heat than I'm sure to have had.
 6. If a reading in the season is left out as suspect, I'm told.
 7. A day's figures follow from what the report says that its missing reading was taken to be.
+8. Ditto marks in a column of remarks never cost me a dated row, or give one date another's
+   readings. Either every row counts, or the file is refused. This relies on the marked rows having
+   their dates, as YYYY-MM-DD.
+9. A properly quoted remark gets my file refused only if it both spans lines and has a date in it.
 
 ## Other rules
 - The base has to be below the cutoff, the coldest below the warmest, and a target above 0.
@@ -44,4 +44,5 @@
   winter. It's still marked, and counted as missing.
 - Blank lines and rows of empty cells are skipped, even above the header. A mistake that refuses the
   file does so even if its row is outside the season.
+- A line ends with LF or CR LF, so a lone CR inside quotes doesn't make a cell span lines.
 - Stages are listed in the order that they were given.

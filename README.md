@@ -71,6 +71,17 @@ read standard input.
 | Only one reading, which is at or past an end of the plausible range | The missing one may be allowed outside that range too. If so, the note says how far. |
 | A date twice | It counts once if the rows agree. Otherwise the file is refused. |
 | A date that can't be read, a row with the wrong number of cells, or a stray quote | The file is refused. |
+| A quoted cell that spans lines and has a date in it | The file is refused, and the message gives the line on which that row begins. |
+
+The last rule is for ditto marks (`"`). CSV reads everything between two of them as one cell, which
+would hide rows. A date here is four digits, a hyphen, two digits, a hyphen and two digits, anywhere
+in the cell, whether or not the calendar has that day. The rule goes for every column, for the
+header, and for rows outside the season.
+
+Its cost is that **a real remark of several lines with such a date in it is refused too.** Put that
+remark on one line, or write its date another way. A remark of several lines with no date is fine.
+So two ditto marks can still go unnoticed if no date falls between them, as when a row's date is
+left out or typed as `2026-5-3`. The two rows are then read as one, which can have the wrong readings.
 
 ## What's proved, and what's tested
 
@@ -113,6 +124,8 @@ less heat, with bounds rounded as NOTES.md says. That is only tested.
   is compared with a sum of thin slices, and to the nearest billionth with the textbook formulas.
 - That a warmer day never has less heat, including at the points where rounding is about to tip.
 - Reading the options, and reading the file: its cells, dates, line numbers and repeated rows.
+- That ditto marks in a column of remarks never lose a row or move its readings, if every row has its
+  date, and just which cells are refused for spanning lines. Both are tested on generated files.
 - The warning about a reading outside the plausible range, and the note on a missing one that's
   allowed outside it.
 - The report's wording, and putting each figure, note and verdict in its place.

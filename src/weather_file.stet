@@ -25,6 +25,7 @@ pub fn WeatherFile.readings(self) -> Map<Date, Readings> {
 pub type Problem =
   | not_utf8
   | bad_csv(csv.ParseError)
+  | hidden_rows(line: Int)
   | no_header
   | bad_date(line: Int)
   | conflict(date: Date, earlier_line: Int, line: Int)
@@ -33,6 +34,8 @@ pub fn Problem.message(self) -> Text {
   match self {
     :not_utf8 => "the file isn't UTF-8 text"
     :bad_csv(error) => "line {error.line}: {error.kind.message()}"
+    :hidden_rows(line) =>
+      "line {line}: a quoted cell spans lines and holds a date, so it may hide rows"
     :no_header => "the first line has to name the columns date, low and high"
     :bad_date(line) => "line {line}: expected a date, written as YYYY-MM-DD"
     :conflict(date, earlier_line, line) =>
@@ -72,12 +75,22 @@ fn parse_rows(text: Str) -> WeatherFile {
 }
 
 // Skips rows with nothing in them, which spreadsheets and editors leave behind.
+// The header comes through here too, so every cell of the file is checked for hidden rows.
 fn next_row(edit rows: csv.Reader) -> Bool {
   while rows.next() {
+    if rows.row.any(cell => may_hide_rows(cell)) { fail Problem.hidden_rows(rows.line) }
     if rows.row.any(cell => not cell.is_blank()) { return true }
   }
 
   false
+}
+
+// CSV reads two ditto marks (") as the ends of one cell, with the rows between them inside it.
+// Only a quoted cell can hold a line break. The date needn't be one that the calendar has.
+fn may_hide_rows(cell: Str) -> Bool {
+  if not cell.has('\n') { return false }
+  shape = cell.bytes.map(byte => if byte.is_digit() { '0' } else { byte })
+  shape.contains("0000-00-00")
 }
 
 fn find_column(names: [Text], name: Str, line: Size) -> Size {
