@@ -1,23 +1,7 @@
 # Notes
 
 ## Open questions
-- **Should a reading outside the plausible range be believed?** The spec gives that range "for days
-  with missing readings", so a grower may choose it to suit a gap in April, and July's real heat
-  mustn't be thrown away. Such a reading is therefore used, and flagged. The cost is that a typo,
-  such as 85 for 8.5, or a logger's 99.9 in a Celsius file, counts until the grower mends it, and
-  can get a stage called reached. The alternative is to treat it as missing.
-- **What limits a missing high when that day's low is already at or above the warmest plausible
-  temperature?** Taking the range at its word would leave the day no room to warm up. So the high
-  may then be anything up to the highest possible temperature. And if the low is below the coldest,
-  the high may be too. The same goes for a missing low, the other way round. The cost is a wider
-  range: with base 10, cutoff 30 and warmest 25, a low of 24.9 gives 14.90 to 14.95, but one of 25
-  gives 15.00 to 19.56. The alternative is to keep to the plausible range wherever a day can.
-- **Should a last line with no line break be trusted?** It is, since many files end that way. But a
-  file that's cut short can turn a high of 25 into 2, with no warning. The alternative is to warn.
-- **Do two rows for one date agree if they're suspect in the same way?** They do if their usable
-  readings match, even if one says `M` and the other `-9999`, or `14,3` and `25,9`. The total is the
-  same either way, but the note gives only the first one's line. The alternative is to refuse the
-  file.
+None.
 
 ## Rules that must always hold
 1. A day counts for the area under its sine wave that's above the base and below the cutoff.
@@ -35,6 +19,14 @@
 9. A properly quoted remark gets my file refused only if it both spans lines and has a date in it.
 
 ## Other rules
+- A reading outside the plausible range is used as written, with a warning. That range is for missing
+  readings, so one that suits a gap in April mustn't throw away July's real heat.
+- A lone reading at or past a plausible limit gives the missing one a wider range, and the day's note
+  says so. If a low is at or above the warmest, its high may be anything up to 140. If it's below the
+  coldest, its high may be too. The same goes for a lone high, the other way round, down to -90.
+- A last line with no line break is trusted.
+- Two rows for one date agree if they leave the same readings and are suspect in the same way, as `M`
+  and `-9999` are, or `14,3` and `25,9`. The note names the first one's line.
 - The base has to be below the cutoff, the coldest below the warmest, and a target above 0.
 - A temperature in the file is rounded to six decimal places. One in an option can't have more.
 - Each day's area is kept to a billionth of a degree-day, and stages are judged on the sum of

@@ -73,10 +73,16 @@ read standard input.
 | A date that can't be read, a row with the wrong number of cells, or a stray quote | The file is refused. |
 | A quoted cell that spans lines and has a date in it | The file is refused, and the message gives the line on which that row begins. |
 
-The last rule is for ditto marks (`"`). CSV reads everything between two of them as one cell, which
-would hide rows. A date here is four digits, a hyphen, two digits, a hyphen and two digits, anywhere
-in the cell, whether or not the calendar has that day. The rule goes for every column, for the
-header, and for rows outside the season.
+**A logger's code such as 99.9 counts as heat,** since it's a number from -90 to 140. It can get a
+stage called reached, until you empty that cell or write `NA`.
+
+A last line with no line break is trusted, so **a file that's cut short inside its last reading can't
+be told from a whole one.** A high of 25 could be read as 2.
+
+The table's last rule is for ditto marks (`"`). CSV reads everything between two of them as one cell,
+which would hide rows. A date here is four digits, a hyphen, two digits, a hyphen and two digits,
+anywhere in the cell, whether or not the calendar has that day. The rule goes for every column, for
+the header, and for rows outside the season.
 
 Its cost is that **a real remark of several lines with such a date in it is refused too.** Put that
 remark on one line, or write its date another way. A remark of several lines with no date is fine.

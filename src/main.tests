@@ -191,6 +191,39 @@ test "a day says so if its missing reading wasn't kept to the plausible range" w
   })
 }
 
+test "a logger's code, two suspect rows and an unended last line are accepted" with scenarios {
+  with_tool(() => {
+    input = """
+      date,low,high
+      2026-05-01,12,20
+      2026-05-02,99.9,99.9
+      2026-05-03,14,3
+      2026-05-03,25,9
+      2026-05-04,10,18
+      """
+    expected = """
+      Degree-days from 2026-05-01 to 2026-05-04, with base 10.0 and cutoff 30.0.
+      A missing reading is taken to be between 2.0 and 35.0.
+
+      date         low  high            day           total  note
+      2026-05-01  12.0  20.0           6.00            6.00
+      2026-05-02  99.9  99.9          20.00           26.00  outside the plausible range
+      2026-05-03     ?     ?  0.00 to 20.00  26.00 to 46.00  both missing; line 4: the low is above the high
+      2026-05-04  10.0  18.0           4.00  30.00 to 50.00
+
+      Total: 30.00 to 50.00 degree-days over 4 days, 1 with missing readings.
+      Warning: 1 day has a reading outside the plausible range, which was used as written.
+      If it's right, --coldest and --warmest may be too close together for the missing readings.
+
+      stage     target  status
+      budburst      25  reached on 2026-05-02
+
+      """
+    expect run_command("- {settings} --stage budburst=25", input: input)
+      == CommandResult { stdout: expected }
+  })
+}
+
 test "a mistake in the file exits with 1" with scenarios {
   with_tool(() => {
     scenarios.write_file("utf16", [0xff, 0xfe])
