@@ -6,8 +6,8 @@ None.
 ## Rules that must always hold
 1. A day counts for the area under its sine wave that's above the base and below the cutoff.
 2. Every date of the season counts exactly once, whether or not it's in my file.
-3. A missing reading is never taken as zero. If the real weather was plausible, my real total is
-   inside the range that I'm shown.
+3. A missing reading is never taken as zero. If my missing readings were within what the report says
+   they were taken to be, my real total is inside the range that I'm shown.
 4. I'm told that a stage is reached only when the lower bound meets its target, and that it's
    possible when only the upper bound does.
 5. Rounding for display never narrows a range, or shows more heat than I'm sure to have had.
@@ -16,25 +16,35 @@ None.
 8. Ditto marks in a column of remarks never cost me a dated row, or give one date another's
    readings. Either every row counts, or the file is refused. This relies on the marked rows having
    their dates, as YYYY-MM-DD.
-9. A properly quoted remark gets my file refused only if it both spans lines and has a date in it.
+9. A properly quoted remark gets my weather file refused only if it both spans lines and has a date
+   in it.
+10. Limits only ever narrow: each day's range lies inside the one that it has without them, and a
+    measured day's heat never changes.
+11. If a usable reading in the season is outside its own limits, I'm told, and that day uses no row.
+12. A mistake anywhere in my limits file gets me no report. So no date has two rows of one kind, and
+    ditto marks never hide a row of limits.
 
 ## Other rules
 - A reading outside the plausible range is used as written, with a warning. That range is for missing
   readings, so one that suits a gap in April mustn't throw away July's real heat.
-- A lone reading at or past a plausible limit gives the missing one a wider range, and the day's note
-  says so. If a low is at or above the warmest, its high may be anything up to 140. If it's below the
-  coldest, its high may be too. The same goes for a lone high, the other way round, down to -90.
+- Unless the day uses a row of limits, a lone reading at or past an end of the plausible range gives
+  the missing one a wider range, and the day's note says so. If a low is at or above the warmest, its
+  high may be anything up to 140. If it's below the coldest, its high may be too. The same goes for a
+  lone high, the other way round, down to -90.
 - A last line with no line break is trusted.
 - Two rows for one date agree if they leave the same readings and are suspect in the same way, as `M`
   and `-9999` are, or `14,3` and `25,9`. The note names the first one's line.
 - The base has to be below the cutoff, the coldest below the warmest, and a target above 0.
-- A temperature in the file is rounded to six decimal places. One in an option can't have more.
+- A temperature in either file is rounded to six decimal places. One in an option can't have more.
 - Each day's area is kept to a billionth of a degree-day, and stages are judged on the sum of
   those, not on the printed figures. It's rounded to the nearest, except that a bound within a
   trillionth of halfway is rounded outward.
 - A missing day shows a single figure if every plausible temperature gives the same heat, as in
-  winter. It's still marked, and counted as missing.
+  winter, or if its limits leave just one low and one high. It's still marked, and counted as missing.
 - Blank lines and rows of empty cells are skipped, even above the header. A mistake that refuses the
   file does so even if its row is outside the season.
 - A line ends with LF or CR LF, so a lone CR inside quotes doesn't make a cell span lines.
 - Stages are listed in the order that they were given.
+- A limits file needs its header even if it has no rows, and has to be UTF-8. `NA` isn't a limit.
+- `--limits -` is a wrong option, and exits with 2.
+- If both files have something wrong, only the weather file's problem is given.
