@@ -2,7 +2,8 @@
 import csv
 import time { Date }
 import ./bounds { Readings }
-import ./units { Degrees, Temperature }
+import ./sheet { Header }
+import ./units { Temperature }
 import ./wave { Wave }
 
 // Why a reading that's in the file was left out.
@@ -48,21 +49,17 @@ pub fn parse(bytes: [u8]) -> WeatherFile {
   parse_rows(text) catch csv.ParseError(error) { fail Problem.bad_csv(error) }
 }
 
-// This matches columns to names itself, since csv.named_reader has rules for the ignored ones too.
 fn parse_rows(text: Str) -> WeatherFile {
   var rows = csv.reader(text, ',')
-  if not next_row(edit rows) { fail Problem.no_header }
-  names = rows.row.map(name => name.trim().lower_ascii())
-  date_column = find_column(names, "date", rows.line)
-  low_column = find_column(names, "low", rows.line)
-  high_column = find_column(names, "high", rows.line)
+  if not sheet.next_row(edit rows, refuse_hidden_rows) { fail Problem.no_header }
+  header = Header(rows)
+  date_column = header.find("date") else fail Problem.no_header
+  low_column = header.find("low") else fail Problem.no_header
+  high_column = header.find("high") else fail Problem.no_header
 
   var entries = Map<Date, Entry>()
-  while next_row(edit rows) {
-    if rows.row.size != names.size {
-      fail csv.ParseError { line: rows.line, kind: :wrong_cell_count }
-    }
-
+  while sheet.next_row(edit rows, refuse_hidden_rows) {
+    header.check_width(rows)
     date = Date.read(rows.row[date_column].trim()) else fail Problem.bad_date(rows.line)
     entry = screen(read_cell(rows.row[low_column]), read_cell(rows.row[high_column]), rows.line)
     earlier = entries.get_or_insert(date, entry)
@@ -74,28 +71,12 @@ fn parse_rows(text: Str) -> WeatherFile {
   WeatherFile { entries }
 }
 
-// Skips rows with nothing in them, which spreadsheets and editors leave behind.
-// The header comes through here too, so every cell of the file is checked for hidden rows.
-fn next_row(edit rows: csv.Reader) -> Bool {
-  while rows.next() {
-    if rows.row.any(cell => may_hide_rows(cell)) { fail Problem.hidden_rows(rows.line) }
-    if rows.row.any(cell => not cell.is_blank()) { return true }
-  }
-
-  false
-}
-
 // CSV reads two ditto marks (") as the ends of one cell, with the rows between them inside it.
 // Only a quoted cell can hold a line break. The date needn't be one that the calendar has.
-fn may_hide_rows(cell: Str) -> Bool {
-  if not cell.has('\n') { return false }
+fn refuse_hidden_rows(cell: Str, line: Size) {
+  if not cell.has('\n') { return }
   shape = cell.bytes.map(byte => if byte.is_digit() { '0' } else { byte })
-  shape.contains("0000-00-00")
-}
-
-fn find_column(names: [Text], name: Str, line: Size) -> Size {
-  if names.count(each => each == name) > 1 { fail csv.ParseError { line, kind: :duplicate_column } }
-  names.find(name) else fail Problem.no_header
+  if shape.contains("0000-00-00") { fail Problem.hidden_rows(line) }
 }
 
 type Cell = measured(Temperature) | blank | unusable
@@ -103,11 +84,7 @@ type Cell = measured(Temperature) | blank | unusable
 fn read_cell(cell: Str) -> Cell {
   text = cell.trim()
   if text.is_empty() or text.equals_no_case_ascii("NA") { return :blank }
-
-  // Converted readings can have a long tail of digits, as in 12.777777777777779.
-  number = text.to_float() else return :unusable
-  degrees = Degrees.from_float(number, :half_even) else return :unusable
-  :measured(Temperature.of(degrees) else return :unusable)
+  :measured(sheet.read_temperature(text) else return :unusable)
 }
 
 // Decides which of a row's readings to use.
