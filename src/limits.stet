@@ -1,0 +1,56 @@
+// How a row of the grower's limits narrows a day that lacks a reading.
+import ./bounds { Bounds, Plausible, Readings }
+import ./units { Temperature }
+import ./wave { Thresholds, Wave }
+
+// `line` is where the row is in the limits file.
+pub data Limits {
+  low_min: Temperature,
+  low_max: Temperature,
+  high_min: Temperature,
+  high_max: Temperature,
+  line: Int,
+} where low_min <= low_max, high_min <= high_max, low_min <= high_min, low_max <= high_max
+
+// Whether either reading is outside its own two limits.
+pub fn Limits.excludes(self, readings: Readings) -> Bool {
+  (readings.low() is some(low) and not (@low_min <= low <= @low_max))
+    or (readings.high() is some(high) and not (@high_min <= high <= @high_max))
+}
+
+// The coolest and the warmest that the day could have been, or none if it doesn't use this row.
+// If its one reading is outside the row, the row was wrong for this day, and can't limit the other.
+pub fn Limits.extremes(self, readings: Readings) -> (Wave, Wave)? {
+  if @excludes(readings) { return none }
+  match readings {
+    :both(_) => none
+    :low_only(low) => (Wave { low, high: max(@high_min, low) }, Wave { low, high: @high_max })
+    :high_only(high) => (Wave { low: @low_min, high }, Wave { low: min(@low_max, high), high })
+    :neither => (Wave { low: @low_min, high: @high_min }, Wave { low: @low_max, high: @high_max })
+  }
+}
+
+// A day's heat, given the row that covers its date, if any. That has to be in the plausible range.
+pub fn limited_heat(
+  readings: Readings,
+  limits: Limits?,
+  plausible: Plausible,
+  thresholds: Thresholds,
+) -> Bounds {
+  usual = readings.heat(plausible, thresholds)
+  (coolest, warmest) = limits?.extremes(readings) else return usual
+
+  // Limits that leave just one wave give the single figure that it would have if it were measured.
+  is_known = coolest == warmest
+  lower = coolest.heat(thresholds, if is_known { :nearest } else { :down })
+  upper = warmest.heat(thresholds, if is_known { :nearest } else { :up })
+
+  // Float error can round a cooler day a billionth above a warmer one, so even a row that's inside
+  // the plausible range could give the looser bound. Both bounds are sound, so this takes the
+  // tighter.
+  heat = Bounds { lower: max(lower, usual.lower), upper: min(upper, usual.upper) }
+
+  // Stages are judged on this, and proofs can't follow the trigonometry.
+  if heat.lower > heat.upper { panic("a warmer day never has less heat") }
+  heat
+}
