@@ -30,7 +30,7 @@ pub fn Readings.high(self) -> Temperature? {
 // The grower's limits for a reading that's missing.
 pub data Plausible { coldest: Temperature, warmest: Temperature } where coldest < warmest
 
-fn Plausible.has(self, temperature: Temperature) -> Bool { @coldest <= temperature <= @warmest }
+pub fn Plausible.has(self, temperature: Temperature) -> Bool { @coldest <= temperature <= @warmest }
 
 pub fn Readings.has_implausible(self, plausible: Plausible) -> Bool {
   (@low() is some(low) and not plausible.has(low))
