@@ -132,7 +132,7 @@ pub proof fn missing_day_is_bounded(real: Wave, plausible: Plausible, thresholds
 // Whether no cooler day has more heat than `real`, and no warmer day has less, when those are
 // rounded as bounds are. Proofs can't follow the trigonometry, so wave.tests and bounds.tests
 // check this instead.
-spec fn is_in_order(real: Wave, thresholds: Thresholds) -> Bool {
+pub spec fn is_in_order(real: Wave, thresholds: Thresholds) -> Bool {
   if real.heat(thresholds) returns heat {
     is_above_cooler_days = every other: Wave {
       if is_no_warmer(other, real) and other.heat(thresholds, :down) returns less { less <= heat }

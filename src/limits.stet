@@ -1,5 +1,5 @@
 // How a row of the grower's limits narrows a day that lacks a reading.
-import ./bounds { Bounds, Plausible, Readings }
+import ./bounds { Bounds, Plausible, Readings, day_is_bounded, is_in_order }
 import ./units { Temperature }
 import ./wave { Thresholds, Wave }
 
@@ -53,4 +53,49 @@ pub fn limited_heat(
   // Stages are judged on this, and proofs can't follow the trigonometry.
   if heat.lower > heat.upper { panic("a warmer day never has less heat") }
   heat
+}
+
+// Whether a day uses this row: it lacks a reading, and any that it has is inside its own limits.
+spec fn Limits.apply_to(self, readings: Readings) -> Bool {
+  match readings {
+    :both(_) => false
+    :low_only(low) => @low_min <= low <= @low_max
+    :high_only(high) => @high_min <= high <= @high_max
+    :neither => true
+  }
+}
+
+spec fn Limits.allow(self, real: Wave) -> Bool {
+  @low_min <= real.low <= @low_max and @high_min <= real.high <= @high_max
+}
+
+// All that a day's bounds take for granted about its real weather.
+pub spec fn fits(
+  real: Wave,
+  readings: Readings,
+  limits: Limits?,
+  plausible: Plausible,
+  thresholds: Thresholds,
+) -> Bool {
+  readings.covers(real, plausible, thresholds)
+    and if limits is some(row) and row.apply_to(readings) {
+      row.allow(real) and is_in_order(real, thresholds)
+    }
+}
+
+// Whichever readings were lost, a day's real heat is within its bounds.
+pub proof fn limited_day_is_bounded(
+  real: Wave,
+  readings: Readings,
+  limits: Limits?,
+  plausible: Plausible,
+  thresholds: Thresholds,
+) {
+  require fits(real, readings, limits, plausible, thresholds)
+
+  claim if limited_heat(readings, limits, plausible, thresholds) returns bounds {
+    if real.heat(thresholds) returns heat { bounds.lower <= heat <= bounds.upper }
+  }
+
+  day_is_bounded(real, readings, plausible, thresholds)
 }

@@ -4,6 +4,8 @@ import io
 import system
 import time { Date }
 import ./bounds { Plausible }
+import ./calendar { Calendar }
+import ./limits_file
 import ./report
 import ./season { Season }
 import ./stages { Stage, Target }
@@ -15,13 +17,15 @@ import ./weather_file { WeatherFile }
 // Give every temperature in the same unit, either Celsius or Fahrenheit.
 data Options {
   file: cli.FileOrDash,  // a CSV file with the columns date, low and high, or - for standard input
-  base: Temperature,  // growth stops below this
-  cutoff: Temperature,  // heat above this adds nothing more
+  base: Temperature,     // growth stops below this
+  cutoff: Temperature,   // heat above this adds nothing more
   coldest: Temperature,  // the coldest that a missing reading could plausibly be
   warmest: Temperature,  // the warmest that a missing reading could plausibly be
+  // a CSV file with the columns from, to, low_min, low_max, high_min and high_max
+  limits: cli.File?,
   stages: List<(Text, Target)>,  // a stage and its target total, such as flowering=350
-  first: Date?,  // the season's first day (default: the file's earliest)
-  last: Date?,  // the season's last day (default: the file's latest)
+  first: Date?,                  // the season's first day (default: the file's earliest)
+  last: Date?,                   // the season's last day (default: the file's latest)
 }
   where base < cutoff, "--base has to be below --cutoff",
     coldest < warmest, "--coldest has to be below --warmest"
@@ -32,6 +36,7 @@ Options is cli.Cli {
   cutoff as "--cutoff DEGREES",
   coldest as "--coldest DEGREES",
   warmest as "--warmest DEGREES",
+  limits as "--limits FILE",
   stages as "--stage NAME=TOTAL",
   first as "--from DATE",
   last as "--to DATE"
@@ -80,12 +85,17 @@ fn choose_season(options: Options, file: WeatherFile) -> Season {
   Season { first, last }
 }
 
+fn read_limits(file: cli.File?, plausible: Plausible) -> Calendar? {
+  limits_file.parse(io.reader(try file?.path()).read_all(), plausible)
+}
+
 fn run(options: Options) {
   file = weather_file.parse(io.reader_or_stdin(options.file.path()).read_all())
   plausible = Plausible { coldest: options.coldest, warmest: options.warmest }
+  calendar = read_limits(options.limits, plausible)
   thresholds = Thresholds { base: options.base, cutoff: options.cutoff }
   targets = options.stages.map(((name, target)) => Stage { name, target })
-  text = report.write(file, choose_season(options, file), plausible, thresholds, targets)
+  text = report.write(file, choose_season(options, file), calendar, plausible, thresholds, targets)
   io.with_stdout(add => add(text))
 }
 
@@ -98,6 +108,7 @@ fn main() -> u8 {
   run(options) catch e {
     return match e {
       weather_file.Problem(problem) => complain(1, problem.message())
+      limits_file.Problem(problem) => complain(1, problem.message())
       SeasonError(:no_dates) => complain(1, "the file has no days, so give both --from and --to")
       SeasonError(:backward(first, last)) =>
         complain(2, "the season would start on {first}, after it ends on {last}")

@@ -358,3 +358,193 @@ test "a reader that goes away ends the tool quietly" with scenarios {
     expect process.wait_for_exit(1m) == 141
   })
 }
+
+fn run_with_limits(log: Str, limits: Str, options: Str) -> CommandResult {
+  scenarios.write_file("log.csv", log)
+  scenarios.write_file("limits.csv", limits)
+  run_command("log.csv --limits limits.csv {options}")
+}
+
+test "a day with no readings takes its range from a dated row, or else a yearly one"
+    with scenarios {
+  with_tool(() => {
+    log = """
+      date,low,high
+      2026-05-28,12,20
+      2026-05-31,,
+      2026-06-02,14,24
+      """
+    limits = """
+      from,to,low_min,low_max,high_min,high_max
+      05-01,05-31,4,16,14,28
+      2026-05-30,2026-05-31,11,13,21,25
+      """
+    expected = """
+      Degree-days from 2026-05-28 to 2026-06-02, with base 10.0 and cutoff 30.0.
+      A missing reading is taken to be between 2.0 and 35.0, unless its note says otherwise.
+
+      date         low  high            day           total  note
+      2026-05-28  12.0  20.0           6.00            6.00
+      2026-05-29     ?     ?  1.12 to 12.00   7.12 to 18.00  not in the file; low 4.0 to 16.0 and high 14.0 to 28.0 by limits line 2
+      2026-05-30     ?     ?   6.00 to 9.00  13.12 to 27.00  not in the file; low 11.0 to 13.0 and high 21.0 to 25.0 by limits line 3
+      2026-05-31     ?     ?   6.00 to 9.00  19.12 to 36.00  both missing; low 11.0 to 13.0 and high 21.0 to 25.0 by limits line 3
+      2026-06-01     ?     ?  0.00 to 20.00  19.12 to 56.00  not in the file
+      2026-06-02  14.0  24.0           9.00  28.12 to 65.00
+
+      Total: 28.12 to 65.00 degree-days over 6 days, 4 with missing readings.
+
+      stage      target  status
+      shoots         18  reached between 2026-05-29 and 2026-05-31
+      flowering      60  possible, on 2026-06-02 at the earliest
+      veraison       70  not yet
+
+      """
+    expect run_with_limits(
+      log,
+      limits,
+      "{settings} --stage shoots=18 --stage flowering=60 --stage veraison=70",
+    ) == CommandResult { stdout: expected }
+  })
+}
+
+test "a day with one reading gives the range that its other was really taken to be in"
+    with scenarios {
+  with_tool(() => {
+    log = """
+      date,low,high
+      2026-05-01,12,
+      2026-05-02,17,M
+      2026-05-03,,22
+      2026-05-04,NA,16
+      2026-05-05,18,
+      2026-05-06,20,15
+      """
+    limits = """
+      from,to,low_min,low_max,high_min,high_max
+      2026-05-01,2026-05-06,10,18,14,26
+      """
+    expected = """
+      Degree-days from 2026-05-01 to 2026-05-06, with base 10.0 and cutoff 30.0.
+      A missing reading is taken to be between 2.0 and 35.0, unless its note says otherwise.
+
+      date         low  high            day           total  note
+      2026-05-01  12.0     ?   3.00 to 9.00    3.00 to 9.00  high missing; high 14.0 to 26.0 by limits line 2
+      2026-05-02  17.0     ?  7.00 to 11.50  10.00 to 20.50  high missing; high 17.0 to 26.0 by limits line 2; line 3: the high isn't a possible temperature
+      2026-05-03     ?  22.0  6.00 to 10.00  16.00 to 30.50  low missing; low 10.0 to 18.0 by limits line 2
+      2026-05-04     ?  16.0   3.00 to 6.00  19.00 to 36.50  low missing; low 10.0 to 16.0 by limits line 2
+      2026-05-05  18.0     ?  8.00 to 12.00  27.00 to 48.50  high missing; high 18.0 to 26.0 by limits line 2
+      2026-05-06     ?     ?  2.00 to 12.00  29.00 to 60.50  both missing; low 10.0 to 18.0 and high 14.0 to 26.0 by limits line 2; line 7: the low is above the high
+
+      Total: 29.00 to 60.50 degree-days over 6 days, 6 with missing readings.
+
+      """
+    expect run_with_limits(log, limits, settings) == CommandResult { stdout: expected }
+  })
+}
+
+test "limits can run over New Year, skip a leap day and leave a single figure" with scenarios {
+  with_tool(() => {
+    log = """
+      date,low,high
+      2028-02-27,14,26
+      """
+    limits = """
+      High_Max,source,from,to,low_min,low_max,high_min
+
+      30,summer,12-01,02-28,12,18,22
+      24,neighbor,2028-03-01,2028-03-01,12,12,24
+      28,last year,2027-02-01,2027-03-31,12,14,24
+      """
+    expected = """
+      Degree-days from 2028-02-27 to 2028-03-01, with base 10.0 and cutoff 30.0.
+      A missing reading is taken to be between 2.0 and 35.0, unless its note says otherwise.
+
+      date         low  high            day           total  note
+      2028-02-27  14.0  26.0          10.00           10.00
+      2028-02-28     ?     ?  7.00 to 14.00  17.00 to 24.00  not in the file; low 12.0 to 18.0 and high 22.0 to 30.0 by limits line 3
+      2028-02-29     ?     ?  0.00 to 20.00  17.00 to 44.00  not in the file
+      2028-03-01     ?     ?           8.00  25.00 to 52.00  not in the file; low 12.0 to 12.0 and high 24.0 to 24.0 by limits line 4
+
+      Total: 25.00 to 52.00 degree-days over 4 days, 3 with missing readings.
+
+      """
+    expect run_with_limits(log, limits, "{settings} --to 2028-03-01")
+      == CommandResult { stdout: expected }
+  })
+}
+
+test "two yearly rows can't share a day" with scenarios {
+  with_tool(() => {
+    log = """
+      date,low,high
+      2026-05-01,12,20
+      """
+    limits = """
+      from,to,low_min,low_max,high_min,high_max
+      12-01,01-15,12,18,22,30
+      2026-01-15,2026-01-15,12,18,22,30
+      01-15,02-29,12,18,22,30
+      """
+    expect run_with_limits(log, limits, settings)
+      == refusal(1, "limits line 4: the row shares a day with the one on line 2")
+  })
+}
+
+test "the first bad row of limits is named, even outside the season" with scenarios {
+  with_tool(() => {
+    log = """
+      date,low,high
+      2026-05-01,12,20
+      """
+    limits = """
+      from,to,low_min,low_max,high_min,high_max
+      05-01,05-31,2,16,14,35
+      06-01,06-30,8,18,16,35.1
+      07-01,07-32,8,18,16,35
+      """
+    expect run_with_limits(log, limits, settings)
+      == refusal(1, "limits line 3: high_max has to be from --coldest to --warmest")
+  })
+}
+
+test "ditto marks don't swallow a row of limits" with scenarios {
+  with_tool(() => {
+    log = """
+      date,low,high
+      2026-05-01,12,20
+      """
+    limits = """
+      from,to,low_min,low_max,high_min,high_max,source
+      04-01,04-30,2,12,8,26,station
+      05-01,05-31,4,16,14,28,"
+      06-01,06-30,8,18,16,32,"
+      """
+    expect run_with_limits(log, limits, settings)
+      == refusal(1, "limits line 3: a quoted cell spans lines, so it may hide rows")
+  })
+}
+
+test "a limits file with no rows changes only the second line" with scenarios {
+  with_tool(() => {
+    usual = run_command("may {settings}").stdout
+    expected = usual.replace("and 35.0.\n", "and 35.0, unless its note says otherwise.\n")
+    expect run_with_limits(may, "from,to,low_min,low_max,high_min,high_max", settings)
+      == CommandResult { stdout: expected }
+    expect run_with_limits(may, "", settings) == refusal(
+      1,
+      "limits: the first line has to name the columns from, to, low_min, low_max, high_min and high_max",
+    )
+  })
+}
+
+test "a limits file that can't be read exits with 2, and so does standard input" with scenarios {
+  with_tool(() => {
+    expect run_command("may {settings} --limits june")
+      == refusal(2, `"june": no such file or folder`)
+    input = "from,to,low_min,low_max,high_min,high_max"
+    expect run_command("may {settings} --limits -", input: input) == refusal(
+      2,
+      "--limits: - isn't accepted in place of a file. For a file with that name, write ./- (see --help)",
+    )
+  })
+}

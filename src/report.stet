@@ -1,6 +1,7 @@
 // The text that the grower reads.
 import unicode
 import ./bounds { Plausible }
+import ./calendar { Calendar }
 import ./figures
 import ./season { Day, Season }
 import ./stages { Stage, Verdict }
@@ -11,13 +12,14 @@ import ./weather_file { WeatherFile }
 pub fn write(
   file: WeatherFile,
   dates: Season,
+  calendar: Calendar?,
   plausible: Plausible,
   thresholds: Thresholds,
   targets: [Stage],
 ) -> Text {
-  days = dates.tally(file.readings(), plausible, thresholds)
+  days = dates.tally(file.readings(), calendar, plausible, thresholds)
   var sections: List<Text> = [
-    heading(dates, plausible, thresholds),
+    heading(dates, calendar is not none, plausible, thresholds),
     daily_table(days, file, plausible),
     summary(days, plausible),
   ]
@@ -25,10 +27,11 @@ pub fn write(
   sections.join("\n")
 }
 
-fn heading(dates: Season, plausible: Plausible, thresholds: Thresholds) -> Text {
+fn heading(dates: Season, has_limits: Bool, plausible: Plausible, thresholds: Thresholds) -> Text {
   (base, cutoff) = (figures.temperature(thresholds.base), figures.temperature(thresholds.cutoff))
+  exception = if has_limits { ", unless its note says otherwise" } else { "" }
   "Degree-days from {dates.first} to {dates.last}, with base {base} and cutoff {cutoff}.\n"
-    + "A missing reading is {taken_to_be(plausible.coldest, plausible.warmest)}.\n"
+    + "A missing reading is {taken_to_be(plausible.coldest, plausible.warmest)}{exception}.\n"
 }
 
 fn taken_to_be(least: Temperature, most: Temperature) -> Text {
@@ -62,22 +65,41 @@ fn notes(day: Day, file: WeatherFile, plausible: Plausible) -> List<Text> {
     every fault in row.faults { result.has("line {row.line}: {fault.note}") }
   }
 
-  entry = file.entries.get(day.date) else return ["not in the file"]
+  entry = file.entries.get(day.date)
   var found = List<Text>()
   match day.readings {
     :both(_) => {}
     :low_only(_) => found.push("high missing")
     :high_only(_) => found.push("low missing")
-    :neither => found.push("both missing")
+    :neither => found.push(if entry is none { "not in the file" } else { "both missing" })
   }
 
-  if day.readings.unusual_range(plausible) is some((least, most)) {
+  if ranges_by_limits(day) is some(ranges) {
+    found.push(ranges)
+  } else if day.readings.unusual_range(plausible) is some((least, most)) {
     found.push("{taken_to_be(least, most)} instead")
   }
 
-  for fault in entry.faults { found.push("line {entry.line}: {fault.note}") }
+  if entry is some(row) {
+    for fault in row.faults { found.push("line {row.line}: {fault.note}") }
+  }
+
   if day.readings.has_implausible(plausible) { found.push("outside the plausible range") }
   found
+}
+
+// What each missing reading is taken to be, if the day uses a row of limits.
+fn ranges_by_limits(day: Day) -> Text? {
+  limits = try day.limits
+  (coolest, warmest) = try limits.extremes(day.readings)
+  var ranges = List<Text>()
+  if day.readings.low() is none { ranges.push("low {range(coolest.low, warmest.low)}") }
+  if day.readings.high() is none { ranges.push("high {range(coolest.high, warmest.high)}") }
+  "{ranges.join(" and ")} by limits line {limits.line}"
+}
+
+fn range(least: Temperature, most: Temperature) -> Text {
+  "{figures.temperature(least)} to {figures.temperature(most)}"
 }
 
 fn summary(days: [Day], plausible: Plausible) -> Text {

@@ -23,7 +23,7 @@ test "a day's figures follow from what the report says about its missing reading
   cells = if is_low { "{reading}," } else { ",{reading}" }
   file = weather_file.parse("date,low,high\n2026-05-01,{cells}")
   date = file.entries.keys()[0]
-  report = write(file, Season { first: date, last: date }, plausible, widest, [])
+  report = write(file, Season { first: date, last: date }, none, plausible, widest, [])
 
   (least, most) = stated_range(report)
   (coolest, warmest) = if is_low {

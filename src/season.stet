@@ -1,17 +1,21 @@
 // Running totals over every date of a season.
 import time { Date }
-import ./bounds { Bounds, Plausible, Readings, day_is_bounded }
+import ./bounds { Bounds, Plausible, Readings }
+import ./calendar { Calendar }
+import ./limits { Limits, fits, limited_day_is_bounded, limited_heat }
 import ./wave { Thresholds, Wave }
 
 // It includes both dates.
 pub data Season { first: Date, last: Date } where first.day_number() <= last.day_number()
 
-// `total` is the heat from the start of the season to the end of this day.
-pub data Day { date: Date, readings: Readings, heat: Bounds, total: Bounds }
+// `limits` is the row that covers the date, whether or not the day uses it. `total` is the heat
+// from the start of the season to the end of this day.
+pub data Day { date: Date, readings: Readings, limits: Limits?, heat: Bounds, total: Bounds }
 
 pub fn Season.tally(
   self,
   recorded: Map<Date, Readings>,
+  calendar: Calendar?,
   plausible: Plausible,
   thresholds: Thresholds,
 ) -> List<Day> {
@@ -21,8 +25,14 @@ pub fn Season.tally(
 
   // A date that wasn't recorded is a day with neither reading.
   claim every day in result { day.readings == (recorded.get(day.date) else :neither) }
-  claim every day in result { day.readings.heat(plausible, thresholds) returns _ }
-  claim every day in result { day.heat == day.readings.heat(plausible, thresholds) }
+  claim every day in result { day.limits == calendar?.row_for(day.date) }
+  claim every day in result {
+    limited_heat(day.readings, day.limits, plausible, thresholds) returns _
+  }
+
+  claim every day in result {
+    day.heat == limited_heat(day.readings, day.limits, plausible, thresholds)
+  }
 
   claim every at, day in result {
     day.total.lower == result[..at + 1].sum(each => each.heat.lower)
@@ -38,9 +48,10 @@ pub fn Season.tally(
     invariant 0 <= total.lower <= total.upper
 
     readings = recorded.get(date) else :neither
-    heat = readings.heat(plausible, thresholds)
+    limits = calendar?.row_for(date)
+    heat = limited_heat(readings, limits, plausible, thresholds)
     total = total.plus(heat)
-    days.push(Day { date, readings, heat, total })
+    days.push(Day { date, readings, limits, heat, total })
   }
 
   days
@@ -53,8 +64,9 @@ pub spec fn could_have_been(
   plausible: Plausible,
   thresholds: Thresholds,
 ) -> Bool {
-  weather.size == days.size
-    and every at, day in days { day.readings.covers(weather[at], plausible, thresholds) }
+  weather.size == days.size and every at, day in days {
+    fits(weather[at], day.readings, day.limits, plausible, thresholds)
+  }
 }
 
 // Whatever was lost, the real running total is within the bounds on every day of the season.
@@ -62,12 +74,13 @@ pub proof fn real_total_is_bounded(
   weather: [Wave],
   season: Season,
   recorded: Map<Date, Readings>,
+  calendar: Calendar?,
   plausible: Plausible,
   thresholds: Thresholds,
 ) {
   require every wave in weather { wave.heat(thresholds) returns _ }
 
-  claim if season.tally(recorded, plausible, thresholds) returns days {
+  claim if season.tally(recorded, calendar, plausible, thresholds) returns days {
     if could_have_been(weather, days, plausible, thresholds) {
       every at, day in days {
         day.total.lower <= weather[..at + 1].sum(wave => wave.heat(thresholds)) <= day.total.upper
@@ -75,13 +88,13 @@ pub proof fn real_total_is_bounded(
     }
   }
 
-  if season.tally(recorded, plausible, thresholds) returns days {
+  if season.tally(recorded, calendar, plausible, thresholds) returns days {
     if could_have_been(weather, days, plausible, thresholds) {
       // Each day's real heat is within that day's bounds, so their sums are in the same order.
       prove every at, day in days {
         day.heat.lower <= weather[at].heat(thresholds) <= day.heat.upper
       } by {
-        day_is_bounded(weather[at], day.readings, plausible, thresholds)
+        limited_day_is_bounded(weather[at], day.readings, day.limits, plausible, thresholds)
       }
 
       prove every at, day in days {

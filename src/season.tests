@@ -8,8 +8,9 @@ fn date(text: Str) -> Date { Date.read(text) else panic("that's a date") }
 test "absent dates widen the total, and dates outside the season add nothing" {
   mild = Readings.both(Wave { low: 12, high: 20 })
   recorded = Map.of(["2028-03-01", "2028-02-28", "2028-02-01"], text => (date(text), mild))
-  days =
-    Season { first: date("2028-02-27"), last: date("2028-03-02") }.tally(recorded, spring, vines)
+  days = Season { first: date("2028-02-27"), last: date("2028-03-02") }.tally(
+    recorded, none, spring, vines,
+  )
   expect days.map(day => "{day.date} {F64(day.total.lower)} {F64(day.total.upper)}") == [
     "2028-02-27 0 15",
     "2028-02-28 6 21",
@@ -43,7 +44,7 @@ test "the real total stays in range, whatever is lost" (
   }
 
   var real: DegreeDays = 0
-  for at, day in Season { first, last }.tally(recorded, plausible, thresholds) {
+  for at, day in Season { first, last }.tally(recorded, none, plausible, thresholds) {
     real += weather[at].0.heat(thresholds)
     expect day.total.lower <= real <= day.total.upper
   }

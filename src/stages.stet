@@ -1,6 +1,7 @@
 // Whether the vines have had enough heat for a stage, such as flowering.
 import time { Date }
 import ./bounds { Plausible, Readings }
+import ./calendar { Calendar }
 import ./season { Day, Season, could_have_been, real_total_is_bounded }
 import ./units { DegreeDays }
 import ./wave { Thresholds, Wave }
@@ -50,13 +51,14 @@ pub proof fn verdict_is_true_of_real_weather(
   weather: [Wave],
   season: Season,
   recorded: Map<Date, Readings>,
+  calendar: Calendar?,
   plausible: Plausible,
   thresholds: Thresholds,
   target: Target,
 ) {
   require every wave in weather { wave.heat(thresholds) returns _ }
 
-  claim if season.tally(recorded, plausible, thresholds) returns days {
+  claim if season.tally(recorded, calendar, plausible, thresholds) returns days {
     if could_have_been(weather, days, plausible, thresholds)
         and judge(days, target) returns verdict {
       real_total = weather.sum(wave => wave.heat(thresholds))
@@ -68,5 +70,5 @@ pub proof fn verdict_is_true_of_real_weather(
     }
   }
 
-  real_total_is_bounded(weather, season, recorded, plausible, thresholds)
+  real_total_is_bounded(weather, season, recorded, calendar, plausible, thresholds)
 }

@@ -10,6 +10,7 @@ fn tally(readings: [Readings]) -> List<Day> {
   for at, each in readings { recorded[may(at + 1)] = each }
   Season { first: may(1), last: may(readings.size) }.tally(
     recorded,
+    none,
     Plausible { coldest: 5, warmest: 25 },
     Thresholds { base: 10, cutoff: 30 },
   )
