@@ -548,3 +548,77 @@ test "a limits file that can't be read exits with 2, and so does standard input"
     )
   })
 }
+
+test "a reading outside its limits is flagged, and its day uses no row, not even a yearly one"
+    with scenarios {
+  with_tool(() => {
+    log = """
+      date,low,high
+      2026-05-01,15,
+      2026-05-02,12,28
+      2026-05-03,M,1
+      2026-05-04,14,20
+      2026-05-05,10,
+      2026-05-06,5,9
+      """
+    limits = """
+      from,to,low_min,low_max,high_min,high_max
+      05-01,05-31,2,18,8,30
+      2026-05-01,2026-05-04,10,14,20,26
+      """
+    expected = """
+      Degree-days from 2026-05-01 to 2026-05-05, with base 10.0 and cutoff 30.0.
+      A missing reading is taken to be between 2.0 and 35.0, unless its note says otherwise.
+
+      date         low  high            day           total  note
+      2026-05-01  15.0     ?  5.00 to 13.92   5.00 to 13.92  high missing; outside limits line 3
+      2026-05-02  12.0  28.0          10.00  15.00 to 23.92  outside limits line 3
+      2026-05-03     ?   1.0           0.00  15.00 to 23.92  low missing; taken to be between -90.0 and 1.0 instead; line 4: the low isn't a possible temperature; outside the plausible range; outside limits line 3
+      2026-05-04  14.0  20.0           7.00  22.00 to 30.92
+      2026-05-05  10.0     ?  0.00 to 10.00  22.00 to 40.92  high missing; high 10.0 to 30.0 by limits line 2
+
+      Total: 22.00 to 40.92 degree-days over 5 days, 3 with missing readings.
+      Warning: 1 day has a reading outside the plausible range, which was used as written.
+      If it's right, --coldest and --warmest may be too close together for the missing readings.
+      Warning: 3 days have a reading outside the limits, which may be too tight.
+
+      stage     target  status
+      budburst      22  reached between 2026-05-02 and 2026-05-04
+
+      """
+    expect run_with_limits(log, limits, "{settings} --to 2026-05-05 --stage budburst=22")
+      == CommandResult { stdout: expected }
+  })
+}
+
+test "a row limits the high of a low at --warmest, and a measured day can be flagged"
+    with scenarios {
+  with_tool(() => {
+    log = """
+      date,low,high
+      2026-07-01,26,
+      2026-07-02,26,
+      2026-07-03,20,26
+      """
+    limits = """
+      from,to,low_min,low_max,high_min,high_max
+      2026-07-01,2026-07-01,20,26,22,26
+      2026-07-03,2026-07-03,21,24,24,26
+      """
+    expected = """
+      Degree-days from 2026-07-01 to 2026-07-03, with base 10.0 and cutoff 30.0.
+      A missing reading is taken to be between 2.0 and 26.0, unless its note says otherwise.
+
+      date         low  high             day           total  note
+      2026-07-01  26.0     ?           16.00           16.00  high missing; high 26.0 to 26.0 by limits line 2
+      2026-07-02  26.0     ?  16.00 to 19.69  32.00 to 35.69  high missing; taken to be between 26.0 and 140.0 instead
+      2026-07-03  20.0  26.0           13.00  45.00 to 48.69  outside limits line 3
+
+      Total: 45.00 to 48.69 degree-days over 3 days, 2 with missing readings.
+      Warning: 1 day has a reading outside the limits, which may be too tight.
+
+      """
+    expect run_with_limits(log, limits, "--base 10 --cutoff 30 --coldest 2 --warmest 26")
+      == CommandResult { stdout: expected }
+  })
+}

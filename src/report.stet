@@ -3,6 +3,7 @@ import unicode
 import ./bounds { Plausible }
 import ./calendar { Calendar }
 import ./figures
+import ./limits { Limits }
 import ./season { Day, Season }
 import ./stages { Stage, Verdict }
 import ./units { Temperature }
@@ -85,7 +86,14 @@ fn notes(day: Day, file: WeatherFile, plausible: Plausible) -> List<Text> {
   }
 
   if day.readings.has_implausible(plausible) { found.push("outside the plausible range") }
+  if broken_limits(day) is some(limits) { found.push("outside limits line {limits.line}") }
   found
+}
+
+// The row that covers the day, if a reading is outside it.
+fn broken_limits(day: Day) -> Limits? {
+  limits = try day.limits
+  if limits.excludes(day.readings) { limits } else { none }
 }
 
 // What each missing reading is taken to be, if the day uses a row of limits.
@@ -113,6 +121,11 @@ fn summary(days: [Day], plausible: Plausible) -> Text {
   if implausible > 0 {
     text += "Warning: {implausible.with_noun("day has", "days have")} a reading outside the plausible range, which was used as written.\n"
     text += "If it's right, --coldest and --warmest may be too close together for the missing readings.\n"
+  }
+
+  outside = days.count(day => broken_limits(day) is not none)
+  if outside > 0 {
+    text += "Warning: {outside.with_noun("day has", "days have")} a reading outside the limits, which may be too tight.\n"
   }
 
   text
