@@ -1,5 +1,7 @@
 #!/usr/bin/env python3
-"""Compares the built program, $PROGRAM, with the single-sine formulas in their textbook form."""
+"""Compares the built program, $PROGRAM, with the single-sine formulas in their textbook form,
+and with a plain reading of the rules for --limits."""
+import collections
 import datetime
 import math
 import os
@@ -77,6 +79,125 @@ def check_season(rng, base, cutoff, coldest, warmest):
     assert verdicts == ["reached", "possible,", "possible,", "not"], stages
 
 
+# `first` and `last` are as they're written, and `low` and `high` are (minimum, maximum).
+Row = collections.namedtuple("Row", "first last low high")
+
+
+def draw_rows(rng, dates, coldest, warmest):
+    dated = sorted(rng.sample(dates, 30))
+    yearly = sorted(rng.sample(sorted({date[5:] for date in dates}), 16))
+    if rng.random() < 0.5:
+        yearly = yearly[1:] + yearly[:1]  # The last row runs over New Year.
+    ends, rows = dated + yearly, []
+    for first, last in zip(ends[::2], ends[1::2]):
+        least, *middle, most = sorted(rng.randint(coldest, warmest) for _ in range(4))
+        rng.shuffle(middle)
+        rows.append(Row(first, last, (least, middle[0]), (middle[1], most)))
+    rng.shuffle(rows)
+    return rows
+
+
+def row_for(rows, date):
+    """Gives the row that covers the date, and its line."""
+    for day in (date, date[5:]):
+        for line, row in enumerate(rows, 2):
+            tests = (row.first <= day, day <= row.last)
+            if len(row.first) == len(day) and (any if row.last < row.first else all)(tests):
+                return row, line
+    return None, None
+
+
+def expected_day(low, high, row, line, usual_note):
+    """Gives the day's note, and the ranges of its low and its high if it uses the row."""
+    notes = usual_note.split("; ") if usual_note else []
+    if row is None:
+        return usual_note, None
+    for reading, (least, most) in ((low, row.low), (high, row.high)):
+        if reading is not None and not least <= reading <= most:
+            return "; ".join([*notes, f"outside limits line {line}"]), None
+    if low is not None and high is not None:
+        return usual_note, None
+
+    if low is not None:
+        lows, highs = (low, low), (max(low, row.high[0]), row.high[1])
+    elif high is not None:
+        lows, highs = (row.low[0], min(high, row.low[1])), (high, high)
+    else:
+        lows, highs = row.low, row.high
+    ranges = " and ".join(
+        f"{name} {least:.1f} to {most:.1f}"
+        for name, reading, (least, most) in (("low", low, lows), ("high", high, highs))
+        if reading is None
+    )
+    others = [note for note in notes[1:] if not note.endswith("instead")]
+    return "; ".join([notes[0], f"{ranges} by limits line {line}", *others]), (lows, highs)
+
+
+def usual_ranges(low, high, coldest, warmest):
+    if low is None and high is None:
+        return (coldest, warmest), (coldest, warmest)
+    if high is None:
+        return (low, low), (low, warmest if low < warmest else 140)
+    if low is None:
+        return (coldest if high > coldest else -90, high), (high, high)
+    return (low, low), (high, high)
+
+
+def read_report(arguments):
+    """Gives each day's heat, total and note, and the lines that sum them up."""
+    output = subprocess.check_output([os.environ["PROGRAM"], *arguments.split()], text=True)
+    _, days, summary = [section.splitlines() for section in output.split("\n\n")]
+    return [(re.split(" {2,}", line) + [""])[3:6] for line in days[1:]], summary
+
+
+def check_limits(rng, base, cutoff, coldest, warmest):
+    dates = [str(datetime.date(2027, 10, 1) + datetime.timedelta(at)) for at in range(600)]
+    rows = draw_rows(rng, dates, coldest, warmest)
+    with open("limits.csv", "w") as file:
+        print("from,to,low_min,low_max,high_min,high_max", file=file)
+        for row in rows:
+            print(row.first, row.last, *row.low, *row.high, sep=",", file=file)
+
+    # Readings are whole degrees, so they often land on a limit, and some aren't plausible.
+    readings = []
+    with open("weather.csv", "w") as file:
+        print("date,low,high", file=file)
+        for date in dates:
+            pair = sorted(rng.randint(coldest - 2, warmest + 2) for _ in range(2))
+            pair = [rng.choice([reading, None]) for reading in pair]
+            readings.append(pair)
+            cells = [rng.choice(["", "M"]) if reading is None else reading for reading in pair]
+            if cells != ["", ""] or rng.random() < 0.5:
+                print(date, *cells, sep=",", file=file)
+
+    arguments = (
+        f"weather.csv --base {base} --cutoff {cutoff} --coldest {coldest} --warmest {warmest} "
+        f"--from {dates[0]} --to {dates[-1]}"
+    )
+    usual_days, usual_summary = read_report(arguments)
+    days, summary = read_report(f"{arguments} --limits limits.csv")
+    assert len(days) == len(usual_days) == len(dates)
+
+    lower = upper = outside = 0
+    for date, (low, high), usual, (heat, total, note) in zip(dates, readings, usual_days, days):
+        expected_note, ranges = expected_day(low, high, *row_for(rows, date), usual[2])
+        assert note == expected_note, (date, note, expected_note)
+        outside += "outside limits" in note
+        if ranges is None:
+            assert heat == usual[0], date
+            ranges = usual_ranges(low, high, coldest, warmest)
+        day = [textbook_heat(*wave, base, cutoff) for wave in zip(*ranges)]
+        lower, upper = lower + day[0], upper + day[1]
+        check_figure(heat, *day)
+        check_figure(total, lower, upper)
+
+    warning = f"Warning: {outside} days have a reading outside the limits, which may be too tight."
+    total_line = re.sub(r"[\d.]+ to [\d.]+", total, usual_summary[0])
+    assert summary == [total_line, *usual_summary[1:], warning], summary
+
+
 for seed in range(25):
     check_season(random.Random(seed), base=10, cutoff=30, coldest=-5, warmest=42)
     check_season(random.Random(seed), base=50, cutoff=86, coldest=25, warmest=108)
+    check_limits(random.Random(seed), base=10, cutoff=30, coldest=2, warmest=35)
+    check_limits(random.Random(seed), base=10, cutoff=16, coldest=8, warmest=18)
