@@ -21,6 +21,18 @@ pub fn Limits.excludes(self, readings: Readings) -> Bool {
 // The coolest and the warmest that the day could have been, or none if it doesn't use this row.
 // If its one reading is outside the row, the row was wrong for this day, and can't limit the other.
 pub fn Limits.extremes(self, readings: Readings) -> (Wave, Wave)? {
+  claim (result is not none) == @apply_to(readings)
+
+  // The days between the two are just those that have these readings and that the row allows.
+  claim if result is some((coolest, warmest)) {
+    every real: Wave {
+      (coolest.low <= real.low <= warmest.low and coolest.high <= real.high <= warmest.high)
+        == (@allow(real) and has_readings(real, readings))
+    }
+  }
+
+  claim if result is some((coolest, warmest)) { @allow(coolest) and @allow(warmest) }
+
   if @excludes(readings) { return none }
   match readings {
     :both(_) => none
@@ -37,6 +49,17 @@ pub fn limited_heat(
   plausible: Plausible,
   thresholds: Thresholds,
 ) -> Bounds {
+  // Limits only ever narrow, and change nothing on a day that's measured or doesn't use them.
+  spec without = readings.heat(plausible, thresholds)
+  claim without.lower <= result.lower <= result.upper <= without.upper
+  claim if readings is :both(wave) { result.lower == wave.heat(thresholds) == result.upper }
+  claim if not (limits is some(row) and row.apply_to(readings)) { result == without }
+
+  // They narrow it at least as far as the coolest and the warmest day that they allow.
+  claim if limits?.extremes(readings) is some((coolest, warmest)) and coolest != warmest {
+    coolest.heat(thresholds, :down) <= result.lower and result.upper <= warmest.heat(thresholds, :up)
+  }
+
   usual = readings.heat(plausible, thresholds)
   (coolest, warmest) = limits?.extremes(readings) else return usual
 
@@ -67,6 +90,11 @@ spec fn Limits.apply_to(self, readings: Readings) -> Bool {
 
 spec fn Limits.allow(self, real: Wave) -> Bool {
   @low_min <= real.low <= @low_max and @high_min <= real.high <= @high_max
+}
+
+spec fn has_readings(real: Wave, readings: Readings) -> Bool {
+  (if readings.low() is some(low) { real.low == low })
+    and (if readings.high() is some(high) { real.high == high })
 }
 
 // All that a day's bounds take for granted about its real weather.

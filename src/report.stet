@@ -66,6 +66,14 @@ fn notes(day: Day, file: WeatherFile, plausible: Plausible) -> List<Text> {
     every fault in row.faults { result.has("line {row.line}: {fault.note}") }
   }
 
+  // A reading that's outside its own limits is always flagged, by the last note.
+  claim if day.limits is some(row) {
+    if (day.readings.low() is some(low) and (low < row.low_min or low > row.low_max))
+        or (day.readings.high() is some(high) and (high < row.high_min or high > row.high_max)) {
+      result.last() == "outside limits line {row.line}"
+    }
+  }
+
   entry = file.entries.get(day.date)
   var found = List<Text>()
   match day.readings {
