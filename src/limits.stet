@@ -57,7 +57,8 @@ pub fn limited_heat(
 
   // They narrow it at least as far as the coolest and the warmest day that they allow.
   claim if limits?.extremes(readings) is some((coolest, warmest)) and coolest != warmest {
-    coolest.heat(thresholds, :down) <= result.lower and result.upper <= warmest.heat(thresholds, :up)
+    coolest.heat(thresholds, :down) <= result.lower
+      and result.upper <= warmest.heat(thresholds, :up)
   }
 
   usual = readings.heat(plausible, thresholds)

@@ -111,6 +111,8 @@ fn read_period(from: Str, to: Str) -> Period {
 }
 
 fn read_limit(text: Str, column: Column, plausible: Plausible) -> Temperature {
+  claim if succeeds { plausible.coldest <= result <= plausible.warmest }
+
   if text.to_float() is none { fail Mistake.not_a_number(column) }
   limit = sheet.read_temperature(text) else fail Mistake.implausible(column)
   if not plausible.has(limit) { fail Mistake.implausible(column) }
