@@ -43,7 +43,7 @@ veraison     1100  not yet
 ```
 
 - `--coldest` and `--warmest` say what a missing reading could plausibly have been. The bounds are
-  only as good as these two.
+  only as good as these two, and any [limits by date](#limits-by-date).
 - The season runs from the file's earliest date to its latest. **If the file starts late or ends
   early, give `--from DATE` or `--to DATE`,** so that those days count as missing.
 - Use Celsius or Fahrenheit, but the same one for everything, including the targets.
@@ -53,7 +53,7 @@ veraison     1100  not yet
   seems to meet a target that it's short of.
 
 It exits with 0 after a report, even one with missing or suspect readings, with 1 for a mistake in
-the file, and with 2 for a wrong option, a file that can't be read or output that can't be written.
+either file, and with 2 for a wrong option, a file that can't be read or output that can't be written.
 
 ## The file
 
@@ -89,6 +89,65 @@ remark on one line, or write its date another way. A remark of several lines wit
 So two ditto marks can still go unnoticed if no date falls between them, as when a row's date is
 left out or typed as `2026-5-3`. The two rows are then read as one, which can have the wrong readings.
 
+## Limits by date
+
+One plausible range has to serve the whole season. `--limits FILE` gives closer limits for the dates
+that you know more about. With the same `may.csv`:
+
+```sh
+cat > limits.csv <<END
+from,to,low_min,low_max,high_min,high_max,source
+05-01,05-31,4,18,14,33,past years
+2026-05-04,2026-05-04,13,17,26,30,neighbor
+END
+tmp/main may.csv --base 10 --cutoff 30 --coldest 2 --warmest 35 --limits limits.csv
+```
+
+```text
+Degree-days from 2026-05-01 to 2026-05-06, with base 10.0 and cutoff 30.0.
+A missing reading is taken to be between 2.0 and 35.0, unless its note says otherwise.
+
+date         low  high            day           total  note
+2026-05-01   5.0  15.0           1.59            1.59
+2026-05-02  12.0  24.0           8.00            9.59
+2026-05-03  18.0  34.0          15.12           24.71  outside limits line 2
+2026-05-04     ?     ?  9.50 to 13.50  34.21 to 38.22  not in the file; low 13.0 to 17.0 and high 26.0 to 30.0 by limits line 3
+2026-05-05  13.0     ?  3.50 to 12.50  37.71 to 50.72  high missing; high 14.0 to 33.0 by limits line 2
+2026-05-06   8.0  33.0          10.29  48.01 to 61.02
+
+Total: 48.01 to 61.02 degree-days over 6 days, 2 with missing readings.
+Warning: 1 day has a reading outside the limits, which may be too tight.
+```
+
+**Wrong limits give wrong bounds.** If a missing reading was really outside them, your real total may
+be outside the range, and a stage may be called reached too soon. The warning only covers readings
+that you have, so a day with none can't raise it.
+
+The header names those six columns once each. It, other columns, blank rows, spaces and numbers are
+read as in the weather file. There may be no rows, or thousands in any order. The file can't be `-`.
+
+A row covers `from` through `to`. Both are YYYY-MM-DD, for a *dated* row, or both are MM-DD, for a
+*yearly* one, which runs over New Year if `to` comes before `from`. A row that ends on 02-28 doesn't
+cover 02-29. A dated row beats a yearly one, and a date with no row is treated as usual. Every limit
+includes its ends.
+
+| A covered day has | What happens |
+|-|-|
+| No usable reading | It ranges from `low_min` and `high_min` to `low_max` and `high_max`. |
+| One reading, inside its own two limits | The missing one lies within its own, except that a high is never below the low. |
+| One reading, outside its own limits | It's treated as if no row covered it, dated or yearly, with a note and a warning. |
+| Both readings | Its heat doesn't change. If either is outside its limits, it gets that note and warning. |
+
+A day that lacks a reading still counts as missing, even if its limits leave a single figure.
+
+These refuse the limits file, even outside the season. The message gives the line on which the first
+bad row begins.
+- A bad header, bad CSV, or any quoted cell that spans lines.
+- A date that no calendar has, mixed forms in one row, or a dated row that runs backward.
+- A limit that's empty, isn't a number, or lies outside `--coldest` to `--warmest`.
+- A minimum above its maximum, `low_min` above `high_min`, or `low_max` above `high_max`.
+- A row that shares a day with an earlier row of the same kind, even if they agree.
+
 ## What's proved, and what's tested
 
 Here a day's heat means its area as this program works it out, to a billionth. The proofs are about
@@ -104,10 +163,16 @@ runs that finish, and don't rule out a crash.
   date that wasn't recorded is a day with no readings. The running bounds are the exact sums of the
   daily bounds.
 - A day that crosses neither threshold gets its exact area.
-- A day with no readings ranges from the heat of a steady coldest day to that of a steady warmest.
-- A day with only a low ranges from a steady day at that low to one whose high is `--warmest`, or
-  140 if the low is already that warm. A day with only a high ranges from one whose low is
-  `--coldest`, or -90 if the high is already that cold, to a steady day at that high.
+- Without limits, a day with no readings ranges from the heat of a steady coldest day to that of a
+  steady warmest.
+- Without limits, a day with only a low ranges from a steady day at that low to one whose high is
+  `--warmest`, or 140 if the low is already that warm. A day with only a high ranges from one whose
+  low is `--coldest`, or -90 if the high is already that cold, to a steady day at that high.
+- Once the rows of limits are read, each date gets the dated row that covers it, or else the yearly
+  one, or else none. No row is accepted that shares a date with another of its kind.
+- Limits only ever narrow: each day's range lies inside the one that it has without them. They change
+  nothing on a measured day, on one with no row, or on one whose lone reading is outside its limits.
+- A day with a usable reading outside its own limits always ends its note with that row's line.
 - A stage is reached exactly when the final lower bound meets its target, and possible exactly when
   only the upper bound does. Its dates are the first on which each bound met the target.
 - The text for a range has its lower bound rounded down and its upper bound rounded up, each by less
@@ -115,15 +180,16 @@ runs that finish, and don't rule out a crash.
 - A day that lacks a reading always has a note, and its notes give each recorded fault and its line.
 
 **Checked on every call:** a day's heat is between that of a steady day at its low and one at its
-high. If it weren't, the program would stop without a report.
+high, and a day that uses limits has its lower bound no higher than its upper. If not, the program
+would stop without a report.
 
-**Proved, given that check,** for any real weather that agrees with the readings that were kept, and
-was plausible where there's none:
+**Proved, given those checks,** for any real weather that agrees with the readings that were kept,
+was plausible where there's none, and was within the limits on each day that uses them:
 - The real running total is within the bounds on every day of the season.
 - The real total has met the target of a stage that's reached, and is short of one that's "not yet".
 
-If the season has a day with just one reading, these two also assume that a warmer day never has
-less heat, with bounds rounded as NOTES.md says. That is only tested.
+If the season has a day that has just one reading or uses limits, these two also assume that a warmer
+day never has less heat, with bounds rounded as NOTES.md says. That is only tested.
 
 **Only tested:**
 - The area of a day that crosses a threshold. It comes from a closed formula in floating point, and
@@ -134,4 +200,9 @@ less heat, with bounds rounded as NOTES.md says. That is only tested.
   date, and just which cells are refused for spanning lines. Both are tested on generated files.
 - The warning about a reading outside the plausible range, and the note on a missing one that's
   allowed outside it.
+- Reading the limits file: its cells, dates, line numbers and mistakes, and that a sound one is
+  never refused.
+- That a day's note gives the ranges that it took from its limits, that its figures follow from
+  those, and the warning about readings outside them. These are compared with a model on generated
+  files.
 - The report's wording, and putting each figure, note and verdict in its place.
