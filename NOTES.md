@@ -1,7 +1,10 @@
 # Notes
 
 ## Open questions
-None.
+- Are the short report's extra warnings wanted? The ticket for `--summary` only takes the daily table
+  away, but that table's notes were all that kept rules 3, 6 and 7. Those rules outrank the ticket, so
+  the short report warns of a suspect reading, and of a missing one that wasn't taken to be in the
+  plausible range. To do without those warnings, the three rules would have to exempt it.
 
 ## Rules that must always hold
 1. A day counts for the area under its sine wave that's above the base and below the cutoff.
@@ -23,6 +26,7 @@ None.
 11. If a usable reading in the season is outside its own limits, I'm told, and that day uses no row.
 12. A mistake anywhere in my limits file gets me no report. So no date has two rows of one kind, and
     ditto marks never hide a row of limits.
+13. The total and every stage's status are the same with `--summary` as without it.
 
 ## Other rules
 - A reading outside the plausible range is used as written, with a warning. That range is for missing
@@ -48,3 +52,7 @@ None.
 - A limits file needs its header even if it has no rows, and has to be UTF-8. `NA` isn't a limit.
 - `--limits -` is a wrong option, and exits with 2.
 - If both files have something wrong, only the weather file's problem is given.
+- The short report's extra warnings come after the usual ones. Days with a suspect reading are only
+  counted, and so are days that use a row of limits, since there can be a season of them. A day whose
+  missing reading was allowed outside the plausible range gets a line of its own, since that range
+  isn't in any file of mine.
