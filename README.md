@@ -55,6 +55,27 @@ veraison     1100  not yet
 It exits with 0 after a report, even one with missing or suspect readings, with 1 for a mistake in
 either file, and with 2 for a wrong option, a file that can't be read or output that can't be written.
 
+## A short report
+
+`--summary` leaves out the daily table. The total and the stages are the same as without it. With the
+same `may.csv`:
+
+```sh
+tmp/main may.csv --base 10 --cutoff 30 --coldest 2 --warmest 35 \
+  --stage budburst=9.5 --stage shoots=35 --summary
+```
+
+```text
+Degree-days from 2026-05-01 to 2026-05-06, with base 10.0 and cutoff 30.0.
+A missing reading is taken to be between 2.0 and 35.0.
+
+Total: 38.01 to 67.98 degree-days over 6 days, 2 with missing readings.
+
+stage     target  status
+budburst     9.5  reached on 2026-05-02
+shoots        35  reached between 2026-05-04 and 2026-05-06
+```
+
 ## The file
 
 It's CSV in UTF-8, with a header that names `date`, `low` and `high` once each, in any order. Other

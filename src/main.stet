@@ -26,6 +26,7 @@ data Options {
   stages: List<(Text, Target)>,  // a stage and its target total, such as flowering=350
   first: Date?,                  // the season's first day (default: the file's earliest)
   last: Date?,                   // the season's last day (default: the file's latest)
+  summary: Bool,                 // leave out the daily table
 }
   where base < cutoff, "--base has to be below --cutoff",
     coldest < warmest, "--coldest has to be below --warmest"
@@ -95,7 +96,8 @@ fn run(options: Options) {
   calendar = read_limits(options.limits, plausible)
   thresholds = Thresholds { base: options.base, cutoff: options.cutoff }
   targets = options.stages.map(((name, target)) => Stage { name, target })
-  text = report.write(file, choose_season(options, file), calendar, plausible, thresholds, targets)
+  dates = choose_season(options, file)
+  text = report.write(file, dates, calendar, plausible, thresholds, targets, options.summary)
   io.with_stdout(add => add(text))
 }
 

@@ -17,13 +17,12 @@ pub fn write(
   plausible: Plausible,
   thresholds: Thresholds,
   targets: [Stage],
+  is_short: Bool = false,
 ) -> Text {
   days = dates.tally(file.readings(), calendar, plausible, thresholds)
-  var sections: List<Text> = [
-    heading(dates, calendar is not none, plausible, thresholds),
-    daily_table(days, file, plausible),
-    summary(days, plausible),
-  ]
+  var sections: List<Text> = [heading(dates, calendar is not none, plausible, thresholds)]
+  if not is_short { sections.push(daily_table(days, file, plausible)) }
+  sections.push(season_total(days, plausible))
   if not targets.is_empty() { sections.push(stage_table(days, targets)) }
   sections.join("\n")
 }
@@ -118,7 +117,7 @@ fn range(least: Temperature, most: Temperature) -> Text {
   "{figures.temperature(least)} to {figures.temperature(most)}"
 }
 
-fn summary(days: [Day], plausible: Plausible) -> Text {
+fn season_total(days: [Day], plausible: Plausible) -> Text {
   last = days.last() else panic("a season has at least one day")
   incomplete = days.count(day => day.readings is not :both(_))
   var text =
