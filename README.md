@@ -76,6 +76,12 @@ budburst     9.5  reached on 2026-05-02
 shoots        35  reached between 2026-05-04 and 2026-05-06
 ```
 
+The table's notes go with it, so the short report adds a warning under the total for what you'd
+otherwise miss. Run without `--summary` to see the notes themselves.
+- A day whose missing reading was allowed outside the plausible range is named, with the range it took.
+- Days that took their range from [limits by date](#limits-by-date) are counted.
+- Days with a suspect reading that was treated as missing, such as `-9999`, are counted.
+
 ## The file
 
 It's CSV in UTF-8, with a header that names `date`, `low` and `high` once each, in any order. Other

@@ -751,3 +751,67 @@ test "--summary is in the help, and takes no value" with scenarios {
       == refusal(2, "--summary doesn't take a value (see --help)")
   })
 }
+
+test "the short report tells of each kind of suspect reading, if it's in the season"
+    with scenarios {
+  with_tool(() => {
+    cells = each("M,20", "12,-9999", "M,999", "M,", "20,12")
+    log = "date,low,high\n2026-05-01,{cells}\n2026-05-02,12,NA\n2026-05-03,,"
+    expected = """
+      3 with missing readings.
+      Warning: 1 day has a suspect reading, which was treated as missing.
+      Run without --summary to see each day's note.
+
+      """
+    expect run_command("- {settings} --summary", input: log).stdout.ends_with(expected)
+    expect run_command("- {settings} --summary --from 2026-05-02", input: log).stdout
+      .ends_with("2 with missing readings.\n")
+  })
+}
+
+test "the short report says when a missing reading isn't taken to be what its heading says"
+    with scenarios {
+  with_tool(() => {
+    // The first two days use the row, and the next two are outside it.
+    log = """
+      date,low,high
+      2026-07-01,26,
+      2026-07-03,M,1
+      2026-07-04,15,
+      2026-07-05,26,
+      """
+    limits = """
+      from,to,low_min,low_max,high_min,high_max
+      07-01,07-04,20,26,22,26
+      """
+    expected = """
+      Degree-days from 2026-07-01 to 2026-07-05, with base 10.0 and cutoff 30.0.
+      A missing reading is taken to be between 2.0 and 26.0, unless its note says otherwise.
+
+      Total: 48.00 to 62.19 degree-days over 5 days, 5 with missing readings.
+      Warning: 1 day has a reading outside the plausible range, which was used as written.
+      If it's right, --coldest and --warmest may be too close together for the missing readings.
+      Warning: 2 days have a reading outside the limits, which may be too tight.
+      Warning: the missing low on 2026-07-03 was taken to be between -90.0 and 1.0 instead.
+      Warning: the missing high on 2026-07-05 was taken to be between 26.0 and 140.0 instead.
+      Warning: 2 days have a missing reading that was taken to be within the limits for its date instead.
+      Warning: 1 day has a suspect reading, which was treated as missing.
+      Run without --summary to see each day's note.
+
+      stage  target  status
+      set        40  reached between 2026-07-04 and 2026-07-05
+
+      """
+    options = "--base 10 --cutoff 30 --coldest 2 --warmest 26 --stage set=40 --summary"
+    expect run_with_limits(log, limits, options) == CommandResult { stdout: expected }
+  })
+}
+
+test "the short report adds nothing for limits that no day uses" with scenarios {
+  with_tool(() => {
+    log = "date,low,high\n2026-04-29,12,\n2026-05-01,12,24"
+    limits = "from,to,low_min,low_max,high_min,high_max\n05-01,05-31,4,18,14,33"
+    expect run_with_limits(log, limits, "{settings} --summary").stdout
+      .ends_with("over 3 days, 2 with missing readings.\n")
+  })
+}

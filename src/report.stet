@@ -21,8 +21,14 @@ pub fn write(
 ) -> Text {
   days = dates.tally(file.readings(), calendar, plausible, thresholds)
   var sections: List<Text> = [heading(dates, calendar is not none, plausible, thresholds)]
-  if not is_short { sections.push(daily_table(days, file, plausible)) }
-  sections.push(season_total(days, plausible))
+  total = season_total(days, plausible)
+  if is_short {
+    sections.push(total + in_place_of_notes(days, file, plausible).join(""))
+  } else {
+    sections.push(daily_table(days, file, plausible))
+    sections.push(total)
+  }
+
   if not targets.is_empty() { sections.push(stage_table(days, targets)) }
   sections.join("\n")
 }
@@ -137,6 +143,42 @@ fn season_total(days: [Day], plausible: Plausible) -> Text {
 
   text
 }
+
+// The short report has no notes, so these lines say what the grower mustn't miss of them: that a
+// reading was left out, or that a missing one wasn't taken to be what the heading says.
+fn in_place_of_notes(days: [Day], file: WeatherFile, plausible: Plausible) -> List<Text> {
+  var lines = List<Text>()
+  for day in days {
+    if not uses_limits(day) and day.readings.unusual_range(plausible) is some((least, most)) {
+      missing = if day.readings.low() is none { "low" } else { "high" }
+      lines.push(
+        "Warning: the missing {missing} on {day.date} was {taken_to_be(least, most)} instead.\n"
+      )
+    }
+  }
+
+  limited = days.count(day => uses_limits(day))
+  if limited > 0 {
+    lines.push(
+      "Warning: {limited.with_noun("day has", "days have")} a missing reading that was taken to be within the limits for its date instead.\n"
+    )
+  }
+
+  suspect = days.count(day => file.entries.get(day.date) is some(row) and not row.faults.is_empty())
+  if suspect > 0 {
+    lines.push(
+      "Warning: {suspect.with_noun("day has", "days have")} a suspect reading, which was treated as missing.\n"
+    )
+  }
+
+  if not lines.is_empty() {
+    lines.push("Run without --summary to see each day's note.\n")
+  }
+
+  lines
+}
+
+fn uses_limits(day: Day) -> Bool { day.limits?.extremes(day.readings) is not none }
 
 fn stage_table(days: [Day], targets: [Stage]) -> Text {
   var rows: List<List<Text>> = [["stage", "target", "status"]]

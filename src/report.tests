@@ -5,7 +5,7 @@ import ./wave { Wave }
 // A change in any reading changes the day's heat.
 const widest = Thresholds { base: -90, cutoff: 140 }
 
-// The day's row gives its own range if it has one, and otherwise the heading's applies.
+// The day's row or warning gives its own range if it has one, and otherwise the heading's applies.
 fn stated_range(report: Str) -> (Temperature, Temperature) {
   sentence = report.split_text("taken to be between ").last() else panic("a split has a part")
   [least, "and", most, ..] = sentence.words().list() else panic("it gives two temperatures")
@@ -23,7 +23,8 @@ test "a day's figures follow from what the report says about its missing reading
   cells = if is_low { "{reading}," } else { ",{reading}" }
   file = weather_file.parse("date,low,high\n2026-05-01,{cells}")
   date = file.entries.keys()[0]
-  report = write(file, Season { first: date, last: date }, none, plausible, widest, [])
+  is_short = each(false, true)
+  report = write(file, Season { first: date, last: date }, none, plausible, widest, [], is_short)
 
   (least, most) = stated_range(report)
   (coolest, warmest) = if is_low {
