@@ -1,6 +1,6 @@
 #!/usr/bin/env python3
 """Compares the built program, $PROGRAM, with the single-sine formulas in their textbook form,
-and with a plain reading of the rules for --limits."""
+and with a plain reading of the rules for --limits and --summary."""
 import collections
 import datetime
 import math
@@ -143,10 +143,13 @@ def usual_ranges(low, high, coldest, warmest):
     return (low, low), (high, high)
 
 
+def run(arguments):
+    return subprocess.check_output([os.environ["PROGRAM"], *arguments.split()], text=True)
+
+
 def read_report(arguments):
     """Gives each day's heat, total and note, and the lines that sum them up."""
-    output = subprocess.check_output([os.environ["PROGRAM"], *arguments.split()], text=True)
-    _, days, summary = [section.splitlines() for section in output.split("\n\n")]
+    _, days, summary = [section.splitlines() for section in run(arguments).split("\n\n")]
     return [(re.split(" {2,}", line) + [""])[3:6] for line in days[1:]], summary
 
 
@@ -195,6 +198,49 @@ def check_limits(rng, base, cutoff, coldest, warmest):
     total_line = re.sub(r"[\d.]+ to [\d.]+", total, usual_summary[0])
     assert summary == [total_line, *usual_summary[1:], warning], summary
 
+
+def expected_short_report(full):
+    """Cuts the table out of a full report, and warns of the notes that mustn't be lost."""
+    heading, table, total, *stages = full.removesuffix("\n").split("\n\n")
+    rows = table.splitlines()[1:]
+    added = []
+    for row in rows:
+        if found := re.search(r"(low|high) missing; (taken to be .*? instead)", row):
+            added.append(f"Warning: the missing {found[1]} on {row[:10]} was {found[2]}.")
+    for note, warning in (
+        ("by limits", "missing reading that was taken to be within the limits for its date instead"),
+        (r"line \d+: ", "suspect reading, which was treated as missing"),
+    ):
+        if count := sum(bool(re.search(note, row)) for row in rows):
+            added.append(f"Warning: {count} {'day has' if count == 1 else 'days have'} a {warning}.")
+    if added:
+        added.append("Run without --summary to see each day's note.")
+    return "\n\n".join([heading, "\n".join([total, *added]), *stages]) + "\n"
+
+
+def check_summary(rng):
+    # Seasons are short, so that many have just one thing to warn of, or none.
+    dates = [f"2026-05-{day:02}" for day in range(1, rng.randint(2, 7))]
+    cells = ["", "", "M", 1, 2, 12, 12, 20, 20, 30, 36]
+    with open("weather.csv", "w") as file:
+        print("date,low,high", file=file)
+        for date in ["2026-04-30", *dates]:
+            if rng.random() < 0.8:
+                print(date, rng.choice(cells[:-2]), rng.choice(cells), sep=",", file=file)
+    with open("limits.csv", "w") as file:
+        print("from,to,low_min,low_max,high_min,high_max\n05-02,05-04,2,18,14,30", file=file)
+
+    options = ["weather.csv", "--base 10", "--cutoff 30", "--coldest 2", "--warmest 30"]
+    options += [f"--from {dates[0]}", f"--to {dates[-1]}", rng.choice(["", "--limits limits.csv"])]
+    options += [f"--stage {name}={rng.randint(1, 50)}" for name in "abc"[: rng.randint(0, 3)]]
+    full = run(" ".join(options))
+    options.insert(rng.randint(0, len(options)), "--summary")
+    short = run(" ".join(options))
+    assert short == expected_short_report(full), (full, short)
+
+
+for seed in range(400):
+    check_summary(random.Random(seed))
 
 for seed in range(25):
     check_season(random.Random(seed), base=10, cutoff=30, coldest=-5, warmest=42)
