@@ -205,6 +205,8 @@ runs that finish, and don't rule out a crash.
 - The text for a range has its lower bound rounded down and its upper bound rounded up, each by less
   than a hundredth. It's a single figure, rounded down, just when the bounds are equal.
 - A day that lacks a reading always has a note, and its notes give each recorded fault and its line.
+- The short report, which prints no notes, has something to add in their place whenever a day of the
+  season has a recorded fault or uses a row of limits. What it then says is only tested.
 
 **Checked on every call:** a day's heat is between that of a steady day at its low and one at its
 high, and a day that uses limits has its lower bound no higher than its upper. If not, the program
@@ -232,4 +234,6 @@ day never has less heat, with bounds rounded as NOTES.md says. That is only test
 - That a day's note gives the ranges that it took from its limits, that its figures follow from
   those, and the warning about readings outside them. These are compared with a model on generated
   files.
+- That the short report has the full one's opening lines, total, warnings and stages, and just which
+  warnings it adds. The two are compared on generated files.
 - The report's wording, and putting each figure, note and verdict in its place.

@@ -147,6 +147,17 @@ fn season_total(days: [Day], plausible: Plausible) -> Text {
 // The short report has no notes, so these lines say what the grower mustn't miss of them: that a
 // reading was left out, or that a missing one wasn't taken to be what the heading says.
 fn in_place_of_notes(days: [Day], file: WeatherFile, plausible: Plausible) -> List<Text> {
+  // A suspect reading is never passed over, and nor is a day that takes its range from the limits.
+  claim every day in days {
+    if file.entries.get(day.date) is some(row) and row.faults.size > 0 { not result.is_empty() }
+  }
+
+  claim every day in days {
+    if day.limits is some(row) and day.readings is not :both(_) and not row.excludes(day.readings) {
+      not result.is_empty()
+    }
+  }
+
   var lines = List<Text>()
   for day in days {
     if not uses_limits(day) and day.readings.unusual_range(plausible) is some((least, most)) {
