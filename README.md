@@ -177,52 +177,56 @@ bad row begins.
 
 ## What's proved, and what's tested
 
-Here a day's heat means its area as this program works it out, to a billionth. The proofs are about
-runs that finish, and don't rule out a crash.
+The proofs are about the figures that this program works out, once your files and options are read.
+Three gaps go for all of them:
+- Reading what you give it, handing that on, and printing the results are only tested.
+- A day's *heat* is the program's own figure for its area, to a billionth, and a total is the sum of
+  those. If a day crosses the base or the cutoff, it's only tested that this figure is right. Its
+  rounding can also tip a stage whose true total is right on the target.
+- They're about runs that finish, and don't rule out a crash.
 
 **Proved:**
-- Once a row's two cells are read, no reading is changed, and sound ones are dropped just when the
-  low is above the high. Each fault is recorded just when it's there.
-- The season runs between the dates that were asked for. An end that wasn't given is the file's
+- No usable reading is changed. One is left out just when the day's low is above its high. Every
+  suspect reading is recorded with its reason, and no other is.
+- The season runs between the dates that you asked for. An end that you didn't give is the file's
   earliest or latest date. It's refused only if it would end before it starts, or there's no date to
   take an end from.
-- Every date of the season is tallied once, in order, with the readings that were kept for it. A
-  date that wasn't recorded is a day with no readings. The running bounds are the exact sums of the
-  daily bounds.
-- A day that crosses neither threshold gets its exact area.
-- Without limits, a day with no readings ranges from the heat of a steady coldest day to that of a
-  steady warmest.
-- Without limits, a day with only a low ranges from a steady day at that low to one whose high is
-  `--warmest`, or 140 if the low is already that warm. A day with only a high ranges from one whose
-  low is `--coldest`, or -90 if the high is already that cold, to a steady day at that high.
-- Once the rows of limits are read, each date gets the dated row that covers it, or else the yearly
-  one, or else none. No row is accepted that shares a date with another of its kind.
+- Every date of the season counts once, in order, with its usable readings. A date that isn't in the
+  file is a day with no readings. The running bounds are the exact sums of the daily bounds.
+- A measured day that crosses neither the base nor the cutoff gets its exact area.
+- Without limits, a day with no readings ranges from the heat of a whole day at `--coldest` to that
+  of a whole day at `--warmest`.
+- Without limits, a missing high ranges from the day's low up to `--warmest`, or to 140 if the low is
+  already that warm. A missing low ranges from the day's high down to `--coldest`, or to -90 if the
+  high is already that cold.
+- Each date gets the dated row of limits that covers it, or else the yearly one, or else none. No row
+  is accepted that shares a date with another of its kind.
 - Limits only ever narrow: each day's range lies inside the one that it has without them. They change
   nothing on a measured day, on one with no row, or on one whose lone reading is outside its limits.
-- A day with a usable reading outside its own limits always ends its note with that row's line.
 - A stage is reached exactly when the final lower bound meets its target, and possible exactly when
   only the upper bound does. Its dates are the first on which each bound met the target.
-- The text for a range has its lower bound rounded down and its upper bound rounded up, each by less
+- A range is shown with its lower bound rounded down and its upper bound rounded up, each by less
   than a hundredth. It's a single figure, rounded down, just when the bounds are equal.
-- A day that lacks a reading always has a note, and its notes give each recorded fault and its line.
-- The short report, which prints no notes, has something to add in their place whenever a day of the
-  season has a recorded fault or uses a row of limits. What it then says is only tested.
+- In the full report, a day that lacks a reading always has a note. The note gives the reason and the
+  line for each suspect reading. If a usable reading is outside its limits, the note names that row.
+- The short report has no notes. It gets at least one extra line whenever a day of the season has a
+  suspect reading or takes its range from limits. That the line gives the right warning is only tested.
 
-**Checked on every call:** a day's heat is between that of a steady day at its low and one at its
-high, and a day that uses limits has its lower bound no higher than its upper. If not, the program
+**Checked on every call:** a day's heat is between that of a whole day at its low and a whole day at
+its high, and a day that uses limits has its lower bound no higher than its upper. If not, the program
 would stop without a report.
 
-**Proved, given those checks,** for any real weather that agrees with the readings that were kept,
-was plausible where there's none, and was within the limits on each day that uses them:
+**Proved, given those checks,** if your usable readings are right, and the missing ones were really
+in the plausible range and within any limits that their days use:
 - The real running total is within the bounds on every day of the season.
 - The real total has met the target of a stage that's reached, and is short of one that's "not yet".
 
-If the season has a day that has just one reading or uses limits, these two also assume that a warmer
-day never has less heat, with bounds rounded as NOTES.md says. That is only tested.
+If any day has just one reading or uses limits, these two also assume that a warmer day never has
+less heat. That is only tested.
 
 **Only tested:**
-- The area of a day that crosses a threshold. It comes from a closed formula in floating point, and
-  is compared with a sum of thin slices, and to the nearest billionth with the textbook formulas.
+- The area of a day that crosses the base or the cutoff. It comes from a formula in floating point,
+  and is compared with a sum of thin slices, and to the nearest billionth with the textbook formulas.
 - That a warmer day never has less heat, including at the points where rounding is about to tip.
 - Reading the options, and reading the file: its cells, dates, line numbers and repeated rows.
 - That ditto marks in a column of remarks never lose a row or move its readings, if every row has its
