@@ -549,6 +549,22 @@ test "a limits file that can't be read exits with 2, and so does standard input"
   })
 }
 
+const limits_header = "from,to,low_min,low_max,high_min,high_max"
+
+fn repeated_limits_refusal() -> CommandResult {
+  refusal(2, "--limits can only be given once (see --help)")
+}
+
+test "a second limits file doesn't replace the first" with scenarios {
+  with_tool(() => {
+    scenarios.write_file("log.csv", "date,low,high\n2026-05-01,12,24\n2026-05-03,12,24\n")
+    scenarios.write_file("neighbor.csv", "{limits_header}\n2026-05-02,2026-05-02,4,6,8,10\n")
+    scenarios.write_file("yearly.csv", "{limits_header}\n05-01,05-31,10,14,20,26\n")
+    options = "{settings} --limits neighbor.csv --limits yearly.csv --stage shoots=20"
+    expect run_command("log.csv {options}") == repeated_limits_refusal()
+  })
+}
+
 test "a reading outside its limits is flagged, and its day uses no row, not even a yearly one"
     with scenarios {
   with_tool(() => {
