@@ -565,6 +565,64 @@ test "a second limits file doesn't replace the first" with scenarios {
   })
 }
 
+table LimitsFile | rows: Str {
+  neighbor       | "2026-05-04,2026-05-04,4,6,8,10"
+  yearly         | "05-01,05-31,10,14,20,26"
+  mistaken       | "05-01,05-32,10,14,20,26"
+}
+
+data LimitsOption { file: LimitsFile, is_joined: Bool, position: u8 }
+
+test "every limits file that's given is used, or the command is refused before any file is read" (
+  given: List<LimitsOption>,
+  is_short: Bool,
+) with scenarios {
+  with_tool(() => {
+    for file in LimitsFile.all {
+      scenarios.write_file(file.name, "{limits_header}\n{file.rows}")
+    }
+
+    scenarios.write_file("headless", "2026-05-01,12,24")
+    var words: List<Text> = ["LOG", settings]
+    if is_short { words.push("--summary") }
+    for option in given {
+      separator = if option.is_joined { "=" } else { " " }
+      words.insert(Int(option.position) % (words.size + 1), "--limits{separator}{option.file.name}")
+    }
+
+    command = words.join(" ")
+    outcome = run_command(command.replace("LOG", "may"))
+    match given.map(option => option.file) {
+      [] => expect outcome.stdout.contains("Total: 42.04 to 79.48")
+      [:neighbor] => expect outcome.stdout.contains("Total: 42.04 to 59.48")
+      [:yearly] => expect outcome.stdout.contains("Total: 52.26 to 62.27")
+      [:mistaken] => expect outcome.exit_code == 1 and outcome.stdout == ""
+      else => for log in ["may", "headless", "absent"] {
+        expect run_command(command.replace("LOG", log)) == repeated_limits_refusal()
+      }
+    }
+  })
+}
+
+test "a stage or a weather file that's named --limits isn't a second limits file" with scenarios {
+  with_tool(() => {
+    scenarios.write_file("--limits", may)
+    scenarios.write_file("limits.csv", limits_header)
+    expect run_command("{settings} --limits limits.csv --stage=--limits=1 -- --limits").stdout
+      .ends_with("--limits       1  reached on 2026-05-01\n")
+  })
+}
+
+test "the last of any other repeated option counts, and so does every --stage" with scenarios {
+  with_tool(() => {
+    earlier = "--base 5 --cutoff 20 --coldest 0 --warmest 40 --from 2026-04-01 --to 2026-06-01"
+    later = "{settings} --from 2026-05-02 --to 2026-05-06 --summary --stage a=8 --stage a=99"
+    outcome = run_command("may {earlier} --summary {later}")
+    expect outcome == run_command("may {later}")
+    expect outcome.stdout.ends_with("8  reached on 2026-05-02\na          99  not yet\n")
+  })
+}
+
 test "a reading outside its limits is flagged, and its day uses no row, not even a yearly one"
     with scenarios {
   with_tool(() => {
