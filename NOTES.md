@@ -27,6 +27,7 @@
 12. A mistake anywhere in my limits file gets me no report. So no date has two rows of one kind, and
     ditto marks never hide a row of limits.
 13. The total and every stage's status are the same with `--summary` as without it.
+14. No limits file that I give is silently ignored.
 
 ## Other rules
 - A reading outside the plausible range is used as written, with a warning. That range is for missing
@@ -51,6 +52,7 @@
 - Stages are listed in the order that they were given.
 - A limits file needs its header even if it has no rows, and has to be UTF-8. `NA` isn't a limit.
 - `--limits -` is a wrong option, and exits with 2.
+- A second `--limits` is refused before either file is read.
 - If both files have something wrong, only the weather file's problem is given.
 - The short report's extra warnings come after the usual ones. Days with a suspect reading are only
   counted, and so are days that use a row of limits, since there can be a season of them. A day whose

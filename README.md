@@ -46,6 +46,8 @@ veraison     1100  not yet
   only as good as these two, and any [limits by date](#limits-by-date).
 - The season runs from the file's earliest date to its latest. **If the file starts late or ends
   early, give `--from DATE` or `--to DATE`,** so that those days count as missing.
+- If you repeat an option, the last one counts, with two exceptions. Each `--stage` adds a stage, and
+  a second `--limits` is a wrong option, even for the same file.
 - Use Celsius or Fahrenheit, but the same one for everything, including the targets.
 - A stage is *reached* when the lower bound meets its target, and *possible* when only the upper
   bound does.
@@ -152,6 +154,7 @@ that you have, so a day with none can't raise it.
 
 The header names those six columns once each. It, other columns, blank rows, spaces and numbers are
 read as in the weather file. There may be no rows, or thousands in any order. The file can't be `-`.
+`--limits` can only be given once, so put all of your rows in one file.
 
 A row covers `from` through `to`. Both are YYYY-MM-DD, for a *dated* row, or both are MM-DD, for a
 *yearly* one, which runs over New Year if `to` comes before `from`. A row that ends on 02-28 doesn't

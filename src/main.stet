@@ -43,6 +43,21 @@ Options is cli.Cli {
   last as "--to DATE"
 }
 
+// cli keeps just the last value of a repeated option, which would drop a whole file of limits. A
+// List would keep them all, but --help would then say that --limits can be repeated.
+fn read_options() -> Options {
+  options = cli.read<Options>("vineheat")
+
+  // cli has refused any value that looks like an option, and only operands come after "--".
+  words = Env.args()
+  end = words.find_where(word => word == "--") else words.size
+  if words[..end].count(word => word == "--limits" or word.starts_with("--limits=")) > 1 {
+    fail cli.invalid("vineheat", "--limits can only be given once")
+  }
+
+  options
+}
+
 type SeasonError = no_dates | backward(first: Date, last: Date)
 
 spec fn Options.allows(self, date: Date) -> Bool {
@@ -106,7 +121,7 @@ fn complain(exit_code: u8, message: Str) -> u8 {
 }
 
 fn main() -> u8 {
-  options = cli.read<Options>("vineheat") catch e { return cli.report(e) }
+  options = read_options() catch e { return cli.report(e) }
   run(options) catch e {
     return match e {
       weather_file.Problem(problem) => complain(1, problem.message())
