@@ -889,3 +889,64 @@ test "the short report adds nothing for limits that no day uses" with scenarios 
       .ends_with("over 3 days, 2 with missing readings.\n")
   })
 }
+
+test "a stage isn't plainly reached on days that haven't come" with scenarios {
+  with_tool(() => {
+    log = "date,low,high\n2027-01-05,12,24\n"
+    limits = "{limits_header}\n12-01,02-28,10,14,20,26\n"
+    expected = """
+      Degree-days from 2027-01-05 to 2027-01-31, with base 10.0 and cutoff 30.0.
+      A missing reading is taken to be between 2.0 and 35.0, unless its note says otherwise.
+
+      Total: 138.00 to 268.00 degree-days over 27 days, 26 with missing readings.
+      Warning: 26 days have a missing reading that was taken to be within the limits for its date instead.
+      Run without --summary to see each day's note.
+
+      stage     target  status
+      set            8  reached on 2027-01-05
+      closure      100  reached between 2027-01-15 and 2027-01-24, but only by counting days after the last reading
+      veraison     200  possible, on 2027-01-25 at the earliest
+      harvest      300  not yet
+
+      """
+    targets = "--stage set=8 --stage closure=100 --stage veraison=200 --stage harvest=300"
+    expect run_with_limits(log, limits, "{settings} --to 2027-01-31 {targets} --summary")
+      == CommandResult { stdout: expected }
+  })
+}
+
+test "the last reading can be a lone one, but not a blank or a suspect one" with scenarios {
+  with_tool(() => {
+    log = """
+      date,low,high
+      2026-05-01,12,24
+      2026-05-02,12,
+      2026-05-03,M,-9999
+      2026-05-04,25,9
+      2026-05-05,,
+      """
+    limits = "{limits_header}\n05-01,05-31,10,14,20,26\n"
+    expected = """
+      Degree-days from 2026-05-01 to 2026-05-05, with base 10.0 and cutoff 30.0.
+      A missing reading is taken to be between 2.0 and 35.0, unless its note says otherwise.
+
+      date         low  high            day           total  note
+      2026-05-01  12.0  24.0           8.00            8.00
+      2026-05-02  12.0     ?   6.00 to 9.00  14.00 to 17.00  high missing; high 20.0 to 26.0 by limits line 2
+      2026-05-03     ?     ?  5.00 to 10.00  19.00 to 27.00  both missing; low 10.0 to 14.0 and high 20.0 to 26.0 by limits line 2; line 4: the low isn't a possible temperature; line 4: the high isn't a possible temperature
+      2026-05-04     ?     ?  5.00 to 10.00  24.00 to 37.00  both missing; low 10.0 to 14.0 and high 20.0 to 26.0 by limits line 2; line 5: the low is above the high
+      2026-05-05     ?     ?  5.00 to 10.00  29.00 to 47.00  both missing; low 10.0 to 14.0 and high 20.0 to 26.0 by limits line 2
+
+      Total: 29.00 to 47.00 degree-days over 5 days, 4 with missing readings.
+
+      stage     target  status
+      budburst      14  reached on 2026-05-02
+      shoots        18  reached on 2026-05-03, but only by counting days after the last reading
+      leaves        29  reached between 2026-05-04 and 2026-05-05, but only by counting days after the last reading
+
+      """
+    targets = "--stage budburst=14 --stage shoots=18 --stage leaves=29"
+    expect run_with_limits(log, limits, "{settings} {targets}")
+      == CommandResult { stdout: expected }
+  })
+}
