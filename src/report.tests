@@ -1,5 +1,7 @@
+import time { Date }
 import ./bounds { Bounds }
-import ./units { Degrees }
+import ./limits_file
+import ./units { DegreeDays, Degrees }
 import ./wave { Wave }
 
 // A change in any reading changes the day's heat.
@@ -38,4 +40,59 @@ test "a day's figures follow from what the report says about its missing reading
 
   // A day has a range of its own only if that goes beyond the plausible one.
   expect report.contains("instead") == (least < plausible.coldest or most > plausible.warmest)
+}
+
+const vines = Thresholds { base: 10, cutoff: 30 }
+const year_round = Plausible { coldest: 2, warmest: 35 }
+
+type Offset = Int where 0 <= it < 8
+
+fn date_at(offset: Int) -> Date {
+  Date { year: 2026, month: 12, day: 28 }.plus_days(offset) else panic("an offset is small")
+}
+
+fn season_between(a: Offset, b: Offset) -> Season {
+  Season { first: date_at(min(a, b)), last: date_at(max(a, b)) }
+}
+
+// What a row can hold, and its day's heat if lows are from 10 to 14 and highs from 20 to 26.
+table Row     | cells: Str | is_usable: Bool | lower: Int | upper: Int {
+  mild        | "12,24"    | true            | 8          | 8
+  cold        | "3,9"      | true            | 0          | 0
+  implausible | "40,40"    | true            | 20         | 20
+  lone_low    | "12,"      | true            | 6          | 9
+  suspect_low | "M,24"     | true            | 7          | 9
+  blank       | "NA,"      | false           | 5          | 10
+  suspect     | "M,-9999"  | false           | 5          | 10
+  upside_down | "25,9"     | false           | 5          | 10
+}
+
+test "a stage is plainly reached just when the days up to the last reading are enough" (
+  rows: Map<Offset, Row>,
+  ends: (Offset, Offset),
+  is_short: Bool,
+) {
+  lines = rows.map((offset, row) => "\n{date_at(offset)},{row.cells}")
+  file = weather_file.parse("date,low,high{lines.join("")}")
+  limits = "from,to,low_min,low_max,high_min,high_max\n01-01,12-31,10,14,20,26"
+  calendar = limits_file.parse(limits, year_round)
+
+  // `recorded` is the heat that's sure without any day after the last reading.
+  var recorded = 0, lower = 0, upper = 0
+  for offset in min(ends.0, ends.1)..=max(ends.0, ends.1) {
+    row = rows.get(offset) else :blank
+    if rows.any((other, each) => other >= offset and each.is_usable) { recorded += row.lower }
+    lower += row.lower
+    upper += row.upper
+  }
+
+  for total in [recorded, recorded + 1, lower, lower + 1, upper + 1].filter(total => total > 0) {
+    target = DegreeDays.read("{total}") else panic("that's a number")
+    targets = [Stage { name: "set", target }]
+    report =
+      write(file, season_between(ends.0, ends.1), calendar, year_round, vines, targets, is_short)
+    expect report.contains("reached") == (total <= lower)
+    expect report.ends_with(", but only by counting days after the last reading\n")
+      == (recorded < total <= lower)
+  }
 }
