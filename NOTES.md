@@ -28,6 +28,8 @@
     ditto marks never hide a row of limits.
 13. The total and every stage's status are the same with `--summary` as without it.
 14. No limits file that I give is silently ignored.
+15. A stage is never plainly "reached" if that takes days after my last usable reading.
+16. A report doesn't depend on the day that I run it.
 
 ## Other rules
 - A reading outside the plausible range is used as written, with a warning. That range is for missing

@@ -51,6 +51,12 @@ veraison     1100  not yet
 - Use Celsius or Fahrenheit, but the same one for everything, including the targets.
 - A stage is *reached* when the lower bound meets its target, and *possible* when only the upper
   bound does.
+- A report doesn't depend on the day that you run it, so **days to come can't be told from days
+  unrecorded.** Both count as missing, and limits or a warm `--coldest` can make them sure of some heat.
+  If the lower bound first meets a target after the file's latest date with a usable reading, "reached"
+  ends with *but only by counting days after the last reading*. One usable reading is enough for that
+  date, which may be outside the season. Blank and suspect readings don't count, and if the file has no
+  usable one, every reached stage gets that ending.
 - Ranges are rounded outward to hundredths, and single figures are rounded down, so a total never
   seems to meet a target that it's short of.
 

@@ -950,3 +950,33 @@ test "the last reading can be a lone one, but not a blank or a suspect one" with
       == CommandResult { stdout: expected }
   })
 }
+
+test "the last reading can be outside the season" with scenarios {
+  with_tool(() => {
+    log = "date,low,high,r\n2026-05-01,12,24,\"frost,\rthen sun\"\n2026-05-09,10,99.9,\n"
+    limits = "{limits_header}\n05-01,05-31,10,14,20,26\n"
+    expected = """
+      Degree-days from 2026-05-01 to 2026-05-03, with base 10.0 and cutoff 30.0.
+      A missing reading is taken to be between 2.0 and 35.0, unless its note says otherwise.
+
+      Total: 18.00 to 28.00 degree-days over 3 days, 2 with missing readings.
+      Warning: 2 days have a missing reading that was taken to be within the limits for its date instead.
+      Run without --summary to see each day's note.
+
+      stage   target  status
+      shoots      13  reached on 2026-05-02
+
+      """
+    expect run_with_limits(log, limits, "{settings} --to 2026-05-03 --stage shoots=13 --summary")
+      == CommandResult { stdout: expected }
+  })
+}
+
+test "with no usable reading, no stage is plainly reached, even without limits" with scenarios {
+  with_tool(() => {
+    log = "date,low,high\n" + each("", "2026-05-09,M,")
+    options = "--base 10 --cutoff 30 --coldest 14 --warmest 35 --from 2026-05-01 --to 2026-05-02"
+    expect run_command("- {options} --stage set=4", input: log).stdout
+      .ends_with("reached on 2026-05-01, but only by counting days after the last reading\n")
+  })
+}

@@ -1,4 +1,5 @@
 // The text that the grower reads.
+import time { Date }
 import unicode
 import ./bounds { Plausible }
 import ./calendar { Calendar }
@@ -29,7 +30,10 @@ pub fn write(
     sections.push(total)
   }
 
-  if not targets.is_empty() { sections.push(stage_table(days, targets)) }
+  if not targets.is_empty() {
+    sections.push(stage_table(days, targets, file.last_reading()))
+  }
+
   sections.join("\n")
 }
 
@@ -191,11 +195,11 @@ fn in_place_of_notes(days: [Day], file: WeatherFile, plausible: Plausible) -> Li
 
 fn uses_limits(day: Day) -> Bool { day.limits?.extremes(day.readings) is not none }
 
-fn stage_table(days: [Day], targets: [Stage]) -> Text {
+fn stage_table(days: [Day], targets: [Stage], last_reading: Date?) -> Text {
   var rows: List<List<Text>> = [["stage", "target", "status"]]
   for stage in targets {
     target = stage.target.text().without_trailing_zeros()
-    rows.push([stage.name, target, status(stages.judge(days, stage.target))])
+    rows.push([stage.name, target, status(stages.judge(days, stage.target, last_reading))])
   }
 
   unicode.format_table(rows, [:left, :right, :left])
@@ -203,8 +207,16 @@ fn stage_table(days: [Day], targets: [Stage]) -> Text {
 
 fn status(verdict: Verdict) -> Text {
   match verdict {
-    :reached(earliest, latest) if earliest == latest => "reached on {latest}"
-    :reached(earliest, latest) => "reached between {earliest} and {latest}"
+    :reached(earliest, latest, is_after_readings) => {
+      var text = if earliest == latest {
+        "reached on {latest}"
+      } else {
+        "reached between {earliest} and {latest}"
+      }
+
+      if is_after_readings { text += ", but only by counting days after the last reading" }
+      text
+    }
     :possible(earliest) => "possible, on {earliest} at the earliest"
     :not_reached => "not yet"
   }

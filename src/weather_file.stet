@@ -22,6 +22,21 @@ pub fn WeatherFile.readings(self) -> Map<Date, Readings> {
   Map.of_pairs(@entries.map((date, entry) => (date, entry.readings)))
 }
 
+// The latest date with a usable reading, even just one.
+pub fn WeatherFile.last_reading(self) -> Date? {
+  claim if result is some(last) {
+    @entries.get(last) is some(entry) and entry.readings is not :neither
+  }
+
+  claim every date, entry in @entries {
+    if entry.readings.low() is not none or entry.readings.high() is not none {
+      result is some(last) and date.day_number() <= last.day_number()
+    }
+  }
+
+  @entries.filter_map((date, entry) => if entry.readings is :neither { none } else { date }).max()
+}
+
 // A mistake that can't be confined to one known date, so the whole file is refused.
 pub type Problem =
   | not_utf8
