@@ -757,6 +757,8 @@ test "--summary works with standard input, and keeps the warnings" with scenario
       Total: 39.45 degree-days over 3 days, 0 with missing readings.
       Warning: 1 day has a reading outside the plausible range, which was used as written.
       If it's right, --coldest and --warmest may be too close together for the missing readings.
+      Warning: the reading farthest outside the plausible range is the high of 38.0 on 2026-07-02.
+      Run without --summary to see each day's note.
 
       stage    target  status
       set          10  reached on 2026-07-01
@@ -866,6 +868,7 @@ test "the short report says when a missing reading isn't taken to be what its he
       Warning: 1 day has a reading outside the plausible range, which was used as written.
       If it's right, --coldest and --warmest may be too close together for the missing readings.
       Warning: 2 days have a reading outside the limits, which may be too tight.
+      Warning: the reading farthest outside the plausible range is the high of 1.0 on 2026-07-03.
       Warning: the missing low on 2026-07-03 was taken to be between -90.0 and 1.0 instead.
       Warning: the missing high on 2026-07-05 was taken to be between 26.0 and 140.0 instead.
       Warning: 2 days have a missing reading that was taken to be within the limits for its date instead.
@@ -978,5 +981,47 @@ test "with no usable reading, no stage is plainly reached, even without limits" 
     options = "--base 10 --cutoff 30 --coldest 14 --warmest 35 --from 2026-05-01 --to 2026-05-02"
     expect run_command("- {options} --stage set=4", input: log).stdout
       .ends_with("reached on 2026-05-01, but only by counting days after the last reading\n")
+  })
+}
+
+test "the short report names a logger's code, and its day" with scenarios {
+  with_tool(() => {
+    log = "date,low,high\n2026-04-30,12,36\n2026-05-01,10,99.9\n2026-05-02,12,M\n"
+    expected = """
+      Degree-days from 2026-04-30 to 2026-05-02, with base 10.0 and cutoff 30.0.
+      A missing reading is taken to be between 2.0 and 35.0.
+
+      Total: 30.59 to 41.08 degree-days over 3 days, 1 with missing readings.
+      Warning: 2 days have a reading outside the plausible range, which was used as written.
+      If it's right, --coldest and --warmest may be too close together for the missing readings.
+      Warning: the reading farthest outside the plausible range is the high of 99.9 on 2026-05-01.
+      Warning: 1 day has a suspect reading, which was treated as missing.
+      Run without --summary to see each day's note.
+
+      stage     target  status
+      budburst      25  reached on 2026-05-01
+
+      """
+    expect run_command("- {settings} --stage budburst=25 --summary", input: log)
+      == CommandResult { stdout: expected }
+  })
+}
+
+test "a tie for the farthest reading goes to the earliest date, and then to the low"
+    with scenarios {
+  with_tool(() => {
+    log = "date,low,high\n2026-05-02,12,38\n2026-05-01,-1,38\n"
+    expected = """
+      Degree-days from 2026-05-01 to 2026-05-02, with base 10.0 and cutoff 30.0.
+      A missing reading is taken to be between 2.0 and 35.0.
+
+      Total: 22.53 degree-days over 2 days, 0 with missing readings.
+      Warning: 2 days have a reading outside the plausible range, which was used as written.
+      If it's right, --coldest and --warmest may be too close together for the missing readings.
+      Warning: the reading farthest outside the plausible range is the low of -1.0 on 2026-05-01.
+      Run without --summary to see each day's note.
+
+      """
+    expect run_command("- {settings} --summary", input: log) == CommandResult { stdout: expected }
   })
 }
