@@ -162,6 +162,11 @@ fn in_place_of_notes(days: [Day], file: WeatherFile, plausible: Plausible) -> Li
     }
   }
 
+  // Nor is a reading that's used although it's outside the plausible range.
+  claim every day in days {
+    if day.readings.has_implausible(plausible) { not result.is_empty() }
+  }
+
   var lines = List<Text>()
   for day in days {
     if not uses_limits(day) and day.readings.unusual_range(plausible) is some((least, most)) {

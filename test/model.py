@@ -199,11 +199,27 @@ def check_limits(rng, base, cutoff, coldest, warmest):
     assert summary == [total_line, *usual_summary[1:], warning], summary
 
 
-def expected_short_report(full):
+def farthest_warning(rows, coldest, warmest):
+    """Gives a line for the table's first reading that no other is farther outside than, if any."""
+    lines, farthest = [], 0
+    for row in rows:
+        date, low, high, *_ = row.split()
+        for name, cell in (("low", low), ("high", high)):
+            distance = 0 if cell == "?" else max(coldest - float(cell), float(cell) - warmest)
+            if distance > farthest:
+                farthest = distance
+                lines = [
+                    "Warning: the reading farthest outside the plausible range is "
+                    f"the {name} of {cell} on {date}."
+                ]
+    return lines
+
+
+def expected_short_report(full, coldest, warmest):
     """Cuts the table out of a full report, and warns of the notes that mustn't be lost."""
     heading, table, total, *stages = full.removesuffix("\n").split("\n\n")
     rows = table.splitlines()[1:]
-    added = []
+    added = farthest_warning(rows, coldest, warmest)
     for row in rows:
         if found := re.search(r"(low|high) missing; (taken to be .*? instead)", row):
             added.append(f"Warning: the missing {found[1]} on {row[:10]} was {found[2]}.")
@@ -218,15 +234,14 @@ def expected_short_report(full):
     return "\n\n".join([heading, "\n".join([total, *added]), *stages]) + "\n"
 
 
-def check_summary(rng):
+def check_summary(rng, lows, highs):
     # Seasons are short, so that many have just one thing to warn of, or none.
     dates = [f"2026-05-{day:02}" for day in range(1, rng.randint(2, 7))]
-    cells = ["", "", "M", 1, 2, 12, 12, 20, 20, 30, 36]
     with open("weather.csv", "w") as file:
         print("date,low,high", file=file)
         for date in ["2026-04-30", *dates]:
             if rng.random() < 0.8:
-                print(date, rng.choice(cells[:-2]), rng.choice(cells), sep=",", file=file)
+                print(date, rng.choice(lows), rng.choice(highs), sep=",", file=file)
     with open("limits.csv", "w") as file:
         print("from,to,low_min,low_max,high_min,high_max\n05-02,05-04,2,18,14,30", file=file)
 
@@ -236,11 +251,15 @@ def check_summary(rng):
     full = run(" ".join(options))
     options.insert(rng.randint(0, len(options)), "--summary")
     short = run(" ".join(options))
-    assert short == expected_short_report(full), (full, short)
+    assert short == expected_short_report(full, coldest=2, warmest=30), (full, short)
 
+
+USUAL_CELLS = ["", "", "M", 1, 2, 12, 12, 20, 20, 30, 36]
+WILD_CELLS = ["", -9999, -90, -4, 1.5, 12, 30.5, 36, 122]  # These often tie for the farthest.
 
 for seed in range(400):
-    check_summary(random.Random(seed))
+    check_summary(random.Random(seed), lows=USUAL_CELLS[:-2], highs=USUAL_CELLS)
+    check_summary(random.Random(seed), lows=WILD_CELLS, highs=WILD_CELLS)
 
 for seed in range(25):
     check_season(random.Random(seed), base=10, cutoff=30, coldest=-5, warmest=42)
