@@ -1,10 +1,7 @@
 # Notes
 
 ## Open questions
-- Are the short report's extra warnings wanted? The ticket for `--summary` only takes the daily table
-  away, but that table's notes were all that kept rules 3, 6 and 7. Those rules outrank the ticket, so
-  the short report warns of a suspect reading, and of a missing one that wasn't taken to be in the
-  plausible range. To do without those warnings, the three rules would have to exempt it.
+None.
 
 ## Rules that must always hold
 1. A day counts for the area under its sine wave that's above the base and below the cutoff.
@@ -30,6 +27,8 @@
 14. No limits file that I give is silently ignored.
 15. A stage is never plainly "reached" if that takes days after my last usable reading.
 16. A report doesn't depend on the day that I run it.
+17. If any reading that's used is outside the plausible range, the short report names the farthest,
+    with its date.
 
 ## Other rules
 - A reading outside the plausible range is used as written, with a warning. That range is for missing
@@ -56,7 +55,7 @@
 - `--limits -` is a wrong option, and exits with 2.
 - A second `--limits` is refused before either file is read.
 - If both files have something wrong, only the weather file's problem is given.
-- The short report's extra warnings come after the usual ones. Days with a suspect reading are only
-  counted, and so are days that use a row of limits, since there can be a season of them. A day whose
-  missing reading was allowed outside the plausible range gets a line of its own, since that range
-  isn't in any file of mine.
+- The short report's extra warnings come after the usual ones, starting with the reading that's
+  farthest outside the plausible range. Days with a suspect reading are only counted, and so are days
+  that use a row of limits, since there can be a season of them. A day whose missing reading was
+  allowed outside the plausible range gets a line of its own, since that range isn't in any file of mine.

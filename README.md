@@ -86,6 +86,9 @@ shoots        35  reached between 2026-05-04 and 2026-05-06
 
 The table's notes go with it, so the short report adds a warning under the total for what you'd
 otherwise miss. Run without `--summary` to see the notes themselves.
+- If any of the season's usable readings is outside the plausible range, the farthest is named, with
+  its date. That's the one most degrees below `--coldest` or above `--warmest`. A tie goes to the
+  earliest date, and then to the low. It's still used, so check that it isn't a logger's code.
 - A day whose missing reading was allowed outside the plausible range is named, with the range it took.
 - Days that took their range from [limits by date](#limits-by-date) are counted.
 - Days with a suspect reading that was treated as missing, such as `-9999`, are counted.

@@ -5,6 +5,7 @@ import ./bounds { Plausible }
 import ./calendar { Calendar }
 import ./figures
 import ./limits { Limits }
+import ./outliers
 import ./season { Day, Season }
 import ./stages { Stage, Verdict }
 import ./units { Temperature }
@@ -149,7 +150,8 @@ fn season_total(days: [Day], plausible: Plausible) -> Text {
 }
 
 // The short report has no notes, so these lines say what the grower mustn't miss of them: that a
-// reading was left out, or that a missing one wasn't taken to be what the heading says.
+// reading may be a logger's code or was left out, or that a missing one wasn't taken to be what the
+// heading says.
 fn in_place_of_notes(days: [Day], file: WeatherFile, plausible: Plausible) -> List<Text> {
   // A suspect reading is never passed over, and nor is a day that takes its range from the limits.
   claim every day in days {
@@ -168,6 +170,12 @@ fn in_place_of_notes(days: [Day], file: WeatherFile, plausible: Plausible) -> Li
   }
 
   var lines = List<Text>()
+  if outliers.farthest(days, plausible) is some(reading) {
+    lines.push(
+      "Warning: the reading farthest outside the plausible range is the {reading.side.name} of {figures.temperature(reading.degrees)} on {reading.date}.\n"
+    )
+  }
+
   for day in days {
     if not uses_limits(day) and day.readings.unusual_range(plausible) is some((least, most)) {
       missing = if day.readings.low() is none { "low" } else { "high" }
