@@ -302,6 +302,13 @@ test "a ditto mark in the header doesn't swallow a row" with scenarios {
   })
 }
 
+test "ditto marks don't swallow a row at a lone CR" with scenarios {
+  with_tool(() => {
+    input = "date,low,high,r\n2026-05-01,12,24,\"\r2026-05-02,12,24,\"\n"
+    expect run_command("- {settings}", input: input) == hidden_rows_refusal(2)
+  })
+}
+
 test "a remark can span lines, hold a date, or be a properly quoted ditto mark" with scenarios {
   with_tool(() => {
     ditto = `""""`
@@ -521,6 +528,15 @@ test "ditto marks don't swallow a row of limits" with scenarios {
       """
     expect run_with_limits(log, limits, settings)
       == refusal(1, "limits line 3: a quoted cell spans lines, so it may hide rows")
+  })
+}
+
+test "ditto marks don't swallow a row of limits at a lone CR" with scenarios {
+  with_tool(() => {
+    log = "date,low,high\n2026-05-01,12,24\n2026-05-03,12,24\n"
+    limits = "{limits_header},r\n05-01,05-01,10,14,20,26,\"\r05-02,05-02,10,14,20,26,\"\n"
+    expect run_with_limits(log, limits, settings)
+      == refusal(1, "limits line 2: a quoted cell spans lines, so it may hide rows")
   })
 }
 
