@@ -20,7 +20,7 @@ test "any row of limits reads back exactly" (limits: Limits, is_yearly: Bool) {
 
 test "a spreadsheet's file is read as a weather file is" {
   text = "\u{feff},,\r\n High_Max ,qc,TO,from,qc,low_min,low_max,high_min\r\n\r\n \r\n"
-    + "35.0000001,\"a, b\", 05-31 ,\" 02-29\",\"a\rb\", +2 ,12.777777777777779,1.4e1\r\n,,,\r\n"
+    + "35.0000001,\"a, b\", 05-31 ,\" 02-29\",\"a b\", +2 ,12.777777777777779,1.4e1\r\n,,,\r\n"
   expect may_row(text)
     == Limits { low_min: 2, low_max: 12.777778, high_min: 14, high_max: 35, line: 5 }
 }
@@ -105,12 +105,34 @@ test "bad CSV is refused at the line where its row begins" {
 }
 
 test "no cell can span lines, even in the header or a blank row" {
-  cell = each("\"\n\"", "\"\r\n\"")
+  cell = each("\"\n\"", "\"\r\n\"", "\"\r\"", "\"a\rb\"")
   reason = "a quoted cell spans lines, so it may hide rows"
   expect_refused("{cell},,", reason)
   expect_refused("05-01,05-31,4,16,14,\"28{cell[1..]}", reason)
   expect refusal_of("{heading},{cell}") == "limits line 1: {reason}"
   expect refusal_of("{heading},source\n05-01,05-31,4,16,14,28,{cell}") == "limits line 2: {reason}"
+}
+
+test "no mix of line endings lets ditto marks lose a row or move its limits" {
+  position = each(0..=6)
+  lines = [heading, "05-01,05-01,4,16,14,21", "05-02,05-02,4,16,14,22", "05-03,05-03,4,16,14,23"]
+  var text = ""
+  for at, line in lines {
+    if at > 0 { text.add(each("\n", "\r\n", "\r")) }
+    var cells = line.split(',').list()
+    cells.insert(position, each("station", `"`))
+    text.add(cells.join(","))
+  }
+
+  calendar = parse(text, year_round) catch _ {
+    expect text.has('"') or text.replace("\r\n", "").has('\r')
+    return
+  }
+
+  plain = parse(lines.join("\n"), year_round)
+  for date in may_first.through(Date { year: 2026, month: 5, day: 3 }) {
+    expect calendar.row_for(date) == plain.row_for(date)
+  }
 }
 
 test "a damaged file is read or refused, and never panics" (position: u16, new_byte: u8?) {

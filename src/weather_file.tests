@@ -42,6 +42,11 @@ test "a row's line counts the blank lines and quoted line breaks above it" {
   expect file.entries.get(april_first)?.line == 6
 }
 
+test "a lone CR in a remark doesn't count toward a later row's line" {
+  file = parse("date,low,high,remark\n2026-03-31,1,2,\"a\rb\"\n2026-04-01,M,14,\n")
+  expect file.entries.get(april_first)?.line == 3
+}
+
 test "a spreadsheet's file is accepted" {
   file = parse("\u{feff}High,Rain, DATE ,Low\r\n14,\"a, b\",2026-04-01,3\r\n\r\n,,,\r\n")
   expect file.entries.map((date, entry) => (date, entry.readings))
@@ -118,7 +123,7 @@ test "other columns change nothing, unless a cell may hide rows" (others: List<O
 
 // A slow model of the README's rule for a cell that spans lines.
 fn should_be_refused(cell: Str) -> Bool {
-  if not cell.contains("\n") { return false }
+  if not (cell.contains("\n") or cell.contains("\r")) { return false }
   for at in 0..cell.size {
     stretch = cell.bytes[at..].first_items(10)
     if stretch.split('-').map(part => part.size) == [4, 2, 2]
@@ -184,6 +189,25 @@ test "either every row counts with its own readings, or a ditto mark gets the fi
   expect file.readings() == expected
 }
 
+test "no mix of line endings lets ditto marks lose a row or move its readings" {
+  position = each(0..=3)
+  lines = ["date,low,high", "2026-04-01,1,11", "2026-04-02,2,12", "2026-04-03,3,13"]
+  var text = ""
+  for at, line in lines {
+    if at > 0 { text.add(each("\n", "\r\n", "\r")) }
+    var cells = line.split(',').list()
+    cells.insert(position, each("sun", `"`))
+    text.add(cells.join(","))
+  }
+
+  file = parse(text) catch _ {
+    expect text.has('"') or text.replace("\r\n", "").has('\r')
+    return
+  }
+
+  expect file == parse(lines.join("\n"))
+}
+
 // Pieces of a cell, which can also make a date between them.
 table Piece       | written: Str {
   date            | "2026-05-03"
@@ -218,7 +242,7 @@ test "a remark is refused just when it spans lines and holds a date" (
 }
 
 test "the date, the low and the high can't hide rows either" {
-  cell = each("\"2026-04-01\n\"", "\"\r\n2026-04-01\"")
+  cell = each("\"2026-04-01\n\"", "\"\r\n2026-04-01\"", "\"2026-04-01\r\"")
   row = each("{cell},3,14", "2026-04-01,{cell},14", "2026-04-01,3,{cell}")
   expect refusal_of("date,low,high\n{row}") == hidden_rows_message(2)
 }
