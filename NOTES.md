@@ -29,6 +29,7 @@ None.
 16. A report doesn't depend on the day that I run it.
 17. If any reading that's used is outside the plausible range, the short report names the farthest,
     with its date.
+18. A line ending never lets ditto marks hide a dated row or a row of limits.
 
 ## Other rules
 - A reading outside the plausible range is used as written, with a warning. That range is for missing
@@ -49,7 +50,7 @@ None.
   winter, or if its limits leave just one low and one high. It's still marked, and counted as missing.
 - Blank lines and rows of empty cells are skipped, even above the header. A mistake that refuses the
   file does so even if its row is outside the season.
-- A line ends with LF or CR LF, so a lone CR inside quotes doesn't make a cell span lines.
+- Line numbers count LF and CR LF, but not a lone CR. One outside quotes gets the file refused.
 - Stages are listed in the order that they were given.
 - A limits file needs its header even if it has no rows, and has to be UTF-8. `NA` isn't a limit.
 - `--limits -` is a wrong option, and exits with 2.

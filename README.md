@@ -120,7 +120,8 @@ be told from a whole one.** A high of 25 could be read as 2.
 The table's last rule is for ditto marks (`"`). CSV reads everything between two of them as one cell,
 which would hide rows. A date here is four digits, a hyphen, two digits, a hyphen and two digits,
 anywhere in the cell, whether or not the calendar has that day. The rule goes for every column, for
-the header, and for rows outside the season.
+the header, and for rows outside the season. In either file, a cell spans lines if it holds a line
+feed or a carriage return, even a lone one.
 
 Its cost is that **a real remark of several lines with such a date in it is refused too.** Put that
 remark on one line, or write its date another way. A remark of several lines with no date is fine.

@@ -89,7 +89,7 @@ fn parse_rows(edit rows: csv.Reader, plausible: Plausible) -> Calendar {
 // Two ditto marks (") make one cell of the rows between them, and a yearly row has no full date to
 // know it by.
 fn refuse_line_break(cell: Str, _line: Size) {
-  if cell.has('\n') { fail Mistake.spans_lines }
+  if sheet.spans_lines(cell) { fail Mistake.spans_lines }
 }
 
 type End = dated(Date) | yearly(MonthDay)

@@ -13,6 +13,9 @@ pub fn next_row<E>(edit rows: csv.Reader, check: fn(Str, Size) fails E) -> Bool 
   false
 }
 
+// Only a quoted cell can. A lone CR counts, since it may have ended a row of the grower's.
+pub fn spans_lines(cell: Str) -> Bool { cell.has('\n') or cell.has('\r') }
+
 // This matches columns to names itself, since csv.named_reader has rules for the ignored ones too.
 pub type Header { names: List<Text>, line: Size }
 

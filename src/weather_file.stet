@@ -87,9 +87,9 @@ fn parse_rows(text: Str) -> WeatherFile {
 }
 
 // CSV reads two ditto marks (") as the ends of one cell, with the rows between them inside it.
-// Only a quoted cell can hold a line break. The date needn't be one that the calendar has.
+// The date needn't be one that the calendar has.
 fn refuse_hidden_rows(cell: Str, line: Size) {
-  if not cell.has('\n') { return }
+  if not sheet.spans_lines(cell) { return }
   shape = cell.bytes.map(byte => if byte.is_digit() { '0' } else { byte })
   if shape.contains("0000-00-00") { fail Problem.hidden_rows(line) }
 }
