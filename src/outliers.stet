@@ -10,12 +10,16 @@ pub data Reading { date: Date, side: Side, degrees: Temperature }
 // A tie goes to the first of `days`, and then to the low.
 pub fn farthest(days: [Day], plausible: Plausible) -> Reading? {
   // There's one just when a reading is outside the range, and it's given as it was recorded.
-  claim (result is none) == every day in days { not day.readings.has_implausible(plausible) }
+  claim (result is none) == every day in days { is_within(day, plausible, 0) }
   claim if result is some(found) {
-    not plausible.has(found.degrees) and any day in days { is_from(found, day) }
+    any day in days { is_from(found, day) }
   }
 
-  // No reading is farther out.
+  // It's outside the range, and no reading is farther out.
+  claim if result is some(found) {
+    not (plausible.coldest <= found.degrees <= plausible.warmest)
+  }
+
   claim if result is some(found) {
     every day in days {
       is_within(day, plausible, distance(found.degrees, plausible))
