@@ -112,7 +112,8 @@ read standard input.
 | A quoted cell that spans lines and has a date in it | The file is refused, and the message gives the line on which that row begins. |
 
 **A logger's code such as 99.9 counts as heat,** since it's a number from -90 to 140. It can get a
-stage called reached, until you empty that cell or write `NA`.
+stage called reached, until you empty that cell or write `NA`. The short report names just the farthest
+reading outside the plausible range, so there may be others.
 
 A last line with no line break is trusted, so **a file that's cut short inside its last reading can't
 be told from a whole one.** A high of 25 could be read as 2.
@@ -218,12 +219,18 @@ Three gaps go for all of them:
   nothing on a measured day, on one with no row, or on one whose lone reading is outside its limits.
 - A stage is reached exactly when the final lower bound meets its target, and possible exactly when
   only the upper bound does. Its dates are the first on which each bound met the target.
+- A reached stage is marked as counting days after the last reading exactly when its lower bound first
+  met the target after the file's latest date with a usable reading, or there's no such date. Printing
+  that mark as the status's ending is only tested.
 - A range is shown with its lower bound rounded down and its upper bound rounded up, each by less
   than a hundredth. It's a single figure, rounded down, just when the bounds are equal.
 - In the full report, a day that lacks a reading always has a note. The note gives the reason and the
   line for each suspect reading. If a usable reading is outside its limits, the note names that row.
 - The short report has no notes. It gets at least one extra line whenever a day of the season has a
-  suspect reading or takes its range from limits. That the line gives the right warning is only tested.
+  suspect reading, has a usable one outside the plausible range, or takes its range from limits. That
+  the line gives the right warning is only tested.
+- A farthest reading is found just when one of the season's usable readings is outside the plausible
+  range. It's one of those, with its own date, and none is farther out. Ties are only tested.
 
 **Checked on every call:** a day's heat is between that of a whole day at its low and a whole day at
 its high, and a day that uses limits has its lower bound no higher than its upper. If not, the program
@@ -242,8 +249,10 @@ less heat. That is only tested.
   and is compared with a sum of thin slices, and to the nearest billionth with the textbook formulas.
 - That a warmer day never has less heat, including at the points where rounding is about to tip.
 - Reading the options, and reading the file: its cells, dates, line numbers and repeated rows.
+- That a second `--limits` is refused before any file is read, on generated command lines.
 - That ditto marks in a column of remarks never lose a row or move its readings, if every row has its
   date, and just which cells are refused for spanning lines. Both are tested on generated files.
+  Small weather and limits files are also tried with every mix of ditto marks and line endings.
 - The warning about a reading outside the plausible range, and the note on a missing one that's
   allowed outside it.
 - Reading the limits file: its cells, dates, line numbers and mistakes, and that a sound one is

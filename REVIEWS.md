@@ -90,3 +90,9 @@ list above, with the same header and options, and the worst of them is first. Li
     `date,low,high,r` and an LF, `2026-05-01,12,24,"` CR `2026-05-02,12,24,"` gives 8.00 over 1 day, with
     no warning, where the two rows have 16. A row of limits can be hidden in the same way. It takes a
     file of mixed line endings, since a lone CR outside quotes is refused.
+
+## The owner's decision
+
+Gaps 8 and 12 are closed: both inputs are refused. For gap 3, the code still counts as heat, but the
+short report names the farthest such reading. For gap 7, the status says that it counts days after the
+last reading. The other gaps stay as they are.
