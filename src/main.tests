@@ -18,6 +18,12 @@ fn with_tool(scene: fn()) {
   scenarios.run(main, autostart: false, files: [("may", may)], scene)
 }
 
+// Runs the tool on a weather file that holds `log`.
+fn run_on(log: Str, options: Str) -> CommandResult {
+  scenarios.write_file("log.csv", log)
+  run_command("log.csv {options}")
+}
+
 fn refusal(exit_code: u8, message: Str) -> CommandResult {
   CommandResult { exit_code, stderr: "vineheat: {message}\n" }
 }
@@ -1039,5 +1045,183 @@ test "a tie for the farthest reading goes to the earliest date, and then to the 
 
       """
     expect run_command("- {settings} --summary", input: log) == CommandResult { stdout: expected }
+  })
+}
+
+test "a day counts whether it crosses the base, the cutoff, both or neither" with scenarios {
+  with_tool(() => {
+    log = """
+      date,low,high
+      2026-04-28,-2,9
+      2026-04-29,5,15
+      2026-04-30,25,35
+      2026-05-01,4,38
+      2026-05-02,31,39
+      2026-05-03,17,17
+      """
+    expected = """
+      Degree-days from 2026-04-28 to 2026-05-03, with base 10.0 and cutoff 30.0.
+      A missing reading is taken to be between -5.0 and 40.0.
+
+      date         low  high    day  total  note
+      2026-04-28  -2.0   9.0   0.00   0.00
+      2026-04-29   5.0  15.0   1.59   1.59
+      2026-04-30  25.0  35.0  18.40  20.00
+      2026-05-01   4.0  38.0  10.40  30.40
+      2026-05-02  31.0  39.0  20.00  50.40
+      2026-05-03  17.0  17.0   7.00  57.40
+
+      Total: 57.40 degree-days over 6 days, 0 with missing readings.
+
+      stage     target  status
+      veraison    1100  not yet
+      budburst      20  reached on 2026-04-30
+
+      """
+    options = "--base 10 --cutoff 30 --coldest -5 --warmest 40"
+    expect run_on(log, "{options} --stage veraison=1100 --stage budburst=20")
+      == CommandResult { stdout: expected }
+  })
+}
+
+test "a lone reading that uses no row can take the missing one outside the plausible range"
+    with scenarios {
+  with_tool(() => {
+    log = """
+      date,low,high
+      2026-07-01,27,
+      2026-07-02,,1
+      2026-07-03,12,M
+      2026-07-04,,28
+      2026-07-05,15,22
+      """
+    full = """
+      Degree-days from 2026-07-01 to 2026-07-05, with base 10.0 and cutoff 30.0.
+      A missing reading is taken to be between 2.0 and 26.0, unless its note says otherwise.
+
+      date         low  high             day           total  note
+      2026-07-01  27.0     ?  17.00 to 19.80  17.00 to 19.80  high missing; taken to be between 27.0 and 140.0 instead; outside the plausible range
+      2026-07-02     ?   1.0            0.00  17.00 to 19.80  low missing; taken to be between -90.0 and 1.0 instead; outside the plausible range; outside limits line 2
+      2026-07-03  12.0     ?    6.00 to 9.00  23.00 to 28.80  high missing; high 20.0 to 26.0 by limits line 2; line 4: the high isn't a possible temperature
+      2026-07-04     ?  28.0   6.94 to 18.00  29.94 to 46.80  low missing; taken to be between 2.0 and 28.0 instead; outside the plausible range
+      2026-07-05  15.0  22.0            8.50  38.44 to 55.30
+
+      Total: 38.44 to 55.30 degree-days over 5 days, 4 with missing readings.
+      Warning: 3 days have a reading outside the plausible range, which was used as written.
+      If it's right, --coldest and --warmest may be too close together for the missing readings.
+      Warning: 1 day has a reading outside the limits, which may be too tight.
+
+      stage  target  status
+      set        40  possible, on 2026-07-04 at the earliest
+
+      """
+    short = """
+      Degree-days from 2026-07-01 to 2026-07-05, with base 10.0 and cutoff 30.0.
+      A missing reading is taken to be between 2.0 and 26.0, unless its note says otherwise.
+
+      Total: 38.44 to 55.30 degree-days over 5 days, 4 with missing readings.
+      Warning: 3 days have a reading outside the plausible range, which was used as written.
+      If it's right, --coldest and --warmest may be too close together for the missing readings.
+      Warning: 1 day has a reading outside the limits, which may be too tight.
+      Warning: the reading farthest outside the plausible range is the high of 28.0 on 2026-07-04.
+      Warning: the missing high on 2026-07-01 was taken to be between 27.0 and 140.0 instead.
+      Warning: the missing low on 2026-07-02 was taken to be between -90.0 and 1.0 instead.
+      Warning: the missing low on 2026-07-04 was taken to be between 2.0 and 28.0 instead.
+      Warning: 1 day has a missing reading that was taken to be within the limits for its date instead.
+      Warning: 1 day has a suspect reading, which was treated as missing.
+      Run without --summary to see each day's note.
+
+      stage  target  status
+      set        40  possible, on 2026-07-04 at the earliest
+
+      """
+    scenarios.write_file("limits.csv", "{limits_header}\n07-02,07-03,10,14,20,26\n")
+    options = "--base 10 --cutoff 30 --coldest 2 --warmest 26 --limits=limits.csv --stage set=40"
+    expect run_on(log, options) == CommandResult { stdout: full }
+    expect run_on(log, "{options} --summary") == CommandResult { stdout: short }
+  })
+}
+
+test "a spreadsheet's readings count to six places, and stages are judged on the unprinted total"
+    with scenarios {
+  with_tool(() => {
+    log = """
+      \u{feff},,
+       High ,qc,DATE,low,qc
+      10.2,Y,2026-05-01, 10 ,Y
+      10.4,,2026-05-02,+10,
+      10.40,N,2026-05-02,10.0,
+      12.777777777777779,"a, b",2026-05-03,10.1234567,
+
+      """
+    expected = """
+      Degree-days from 2026-05-01 to 2026-05-03, with base 10.0 and cutoff 30.0.
+      A missing reading is taken to be between 2.0 and 35.0.
+
+      date              low       high   day  total  note
+      2026-05-01       10.0       10.2  0.10   0.10
+      2026-05-02       10.0       10.4  0.20   0.30
+      2026-05-03  10.123457  12.777778  1.45   1.75
+
+      Total: 1.75 degree-days over 3 days, 0 with missing readings.
+
+      stage       target  status
+      a              0.3  reached on 2026-05-02
+      b        1.7506175  reached on 2026-05-03
+      c      1.750617501  not yet
+
+      """
+    targets = "--stage a=0.3 --stage b=1.7506175 --stage c=1.750617501"
+    expect run_on(log.replace("\n", "\r\n"), "{settings} {targets}")
+      == CommandResult { stdout: expected }
+  })
+}
+
+test "the last --coldest and --to count, even for a file with no rows" with scenarios {
+  with_tool(() => {
+    expected = """
+      Degree-days from 2028-02-28 to 2028-03-01, with base 10.0 and cutoff 30.0.
+      A missing reading is taken to be between 14.0 and 35.0.
+
+      date        low  high            day           total  note
+      2028-02-28    ?     ?  4.00 to 20.00   4.00 to 20.00  not in the file
+      2028-02-29    ?     ?  4.00 to 20.00   8.00 to 40.00  not in the file
+      2028-03-01    ?     ?  4.00 to 20.00  12.00 to 60.00  not in the file
+
+      Total: 12.00 to 60.00 degree-days over 3 days, 3 with missing readings.
+
+      stage    target  status
+      set           8  reached between 2028-02-28 and 2028-02-29, but only by counting days after the last reading
+      closure      60  possible, on 2028-03-01 at the earliest
+
+      """
+    earlier = "--coldest 2 --to 2028-12-31"
+    later = "--base 10 --cutoff 30 --coldest 14 --warmest 35 --from 2028-02-28 --to 2028-03-01"
+    expect run_on("date,low,high\n", "{earlier} {later} --stage set=8 --stage closure=60")
+      == CommandResult { stdout: expected }
+  })
+}
+
+test "a season can't start after the file's only date" with scenarios {
+  with_tool(() => {
+    expect run_on("date,low,high\n2026-05-01,12,24\n", "{settings} --from 2026-06-01")
+      == refusal(2, "the season would start on 2026-06-01, after it ends on 2026-05-01")
+  })
+}
+
+test "if both files have a mistake, only the weather file's is given" with scenarios {
+  with_tool(() => {
+    log = "date,low,high\n2026-05-01,12,24\n2026-02-29,12,24\n"
+    limits = "{limits_header}\n05-01,05-32,10,14,20,26\n"
+    expect run_with_limits(log, limits, settings)
+      == refusal(1, "line 3: expected a date, written as YYYY-MM-DD")
+  })
+}
+
+test "even the same limits file can't be given twice" with scenarios {
+  with_tool(() => {
+    scenarios.write_file("limits.csv", "{limits_header}\n")
+    expect run_command("absent.csv {settings} --limits=limits.csv --limits limits.csv")
+      == repeated_limits_refusal()
   })
 }
