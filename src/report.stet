@@ -21,13 +21,13 @@ pub fn write(
   targets: [Stage],
   is_short: Bool = false,
 ) -> Text {
-  days = dates.tally(file.readings(), calendar, plausible, thresholds)
+  days = dates.tally(file, calendar, plausible, thresholds)
   var sections: List<Text> = [heading(dates, calendar is not none, plausible, thresholds)]
   total = season_total(days, plausible)
   if is_short {
-    sections.push(total + in_place_of_notes(days, file, plausible).join(""))
+    sections.push(total + in_place_of_notes(days, plausible).join(""))
   } else {
-    sections.push(daily_table(days, file, plausible))
+    sections.push(daily_table(days, plausible))
     sections.push(total)
   }
 
@@ -49,7 +49,7 @@ fn taken_to_be(least: Temperature, most: Temperature) -> Text {
   "taken to be between {figures.temperature(least)} and {figures.temperature(most)}"
 }
 
-fn daily_table(days: [Day], file: WeatherFile, plausible: Plausible) -> Text {
+fn daily_table(days: [Day], plausible: Plausible) -> Text {
   var rows: List<List<Text>> = [["date", "low", "high", "day", "total", "note"]]
   for day in days {
     rows.push([
@@ -58,7 +58,7 @@ fn daily_table(days: [Day], file: WeatherFile, plausible: Plausible) -> Text {
       reading_cell(day.readings.high()),
       figures.heat(day.heat),
       figures.heat(day.total),
-      notes(day, file, plausible).join("; "),
+      notes(day, plausible).join("; "),
     ])
   }
 
@@ -69,11 +69,11 @@ fn reading_cell(reading: Temperature?) -> Text {
   if reading is some(degrees) { figures.temperature(degrees) } else { "?" }
 }
 
-fn notes(day: Day, file: WeatherFile, plausible: Plausible) -> List<Text> {
+fn notes(day: Day, plausible: Plausible) -> List<Text> {
   // A day that lacks a reading is always marked, and every fault is given with its line.
   claim if day.readings is not :both(_) { not result.is_empty() }
-  claim if file.entries.get(day.date) is some(row) {
-    every fault in row.faults { result.has("line {row.line}: {fault.note}") }
+  claim if day.entry is some(entry) {
+    every fault in entry.faults { result.has("line {entry.line}: {fault.note}") }
   }
 
   // A reading that's outside its own limits is always flagged, by the last note.
@@ -84,13 +84,12 @@ fn notes(day: Day, file: WeatherFile, plausible: Plausible) -> List<Text> {
     }
   }
 
-  entry = file.entries.get(day.date)
   var found = List<Text>()
   match day.readings {
     :both(_) => {}
     :low_only(_) => found.push("high missing")
     :high_only(_) => found.push("low missing")
-    :neither => found.push(if entry is none { "not in the file" } else { "both missing" })
+    :neither => found.push(if day.entry is none { "not in the file" } else { "both missing" })
   }
 
   if ranges_by_limits(day) is some(ranges) {
@@ -99,8 +98,8 @@ fn notes(day: Day, file: WeatherFile, plausible: Plausible) -> List<Text> {
     found.push("{taken_to_be(least, most)} instead")
   }
 
-  if entry is some(row) {
-    for fault in row.faults { found.push("line {row.line}: {fault.note}") }
+  if day.entry is some(entry) {
+    for fault in entry.faults { found.push("line {entry.line}: {fault.note}") }
   }
 
   if day.readings.has_implausible(plausible) { found.push("outside the plausible range") }
@@ -152,10 +151,10 @@ fn season_total(days: [Day], plausible: Plausible) -> Text {
 // The short report has no notes, so these lines say what the grower mustn't miss of them: that a
 // reading may be a logger's code or was left out, or that a missing one wasn't taken to be what the
 // heading says.
-fn in_place_of_notes(days: [Day], file: WeatherFile, plausible: Plausible) -> List<Text> {
+fn in_place_of_notes(days: [Day], plausible: Plausible) -> List<Text> {
   // A suspect reading is never passed over, and nor is a day that takes its range from the limits.
   claim every day in days {
-    if file.entries.get(day.date) is some(row) and row.faults.size > 0 { not result.is_empty() }
+    if day.entry is some(entry) and entry.faults.size > 0 { not result.is_empty() }
   }
 
   claim every day in days {
@@ -192,7 +191,7 @@ fn in_place_of_notes(days: [Day], file: WeatherFile, plausible: Plausible) -> Li
     )
   }
 
-  suspect = days.count(day => file.entries.get(day.date) is some(row) and not row.faults.is_empty())
+  suspect = days.count(day => day.entry is some(entry) and not entry.faults.is_empty())
   if suspect > 0 {
     lines.push(
       "Warning: {suspect.with_noun("day has", "days have")} a suspect reading, which was treated as missing.\n"

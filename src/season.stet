@@ -4,17 +4,23 @@ import ./bounds { Bounds, Plausible, Readings }
 import ./calendar { Calendar }
 import ./limits { Limits, fits, limited_day_is_bounded, limited_heat }
 import ./wave { Thresholds, Wave }
+import ./weather_file { Entry, WeatherFile }
 
 // It includes both dates.
 pub data Season { first: Date, last: Date } where first.day_number() <= last.day_number()
 
-// `limits` is the row that covers the date, whether or not the day uses it. `total` is the heat
-// from the start of the season to the end of this day.
-pub data Day { date: Date, readings: Readings, limits: Limits?, heat: Bounds, total: Bounds }
+pub data Day {
+  date: Date,
+  entry: read Entry?,  // This is none if the date isn't in the weather file.
+  readings: Readings,
+  limits: Limits?,  // This is the row that covers the date, whether or not the day uses it.
+  heat: Bounds,
+  total: Bounds,  // This runs from the start of the season to the end of this day.
+}
 
 pub fn Season.tally(
   self,
-  recorded: Map<Date, Readings>,
+  file: WeatherFile,
   calendar: Calendar?,
   plausible: Plausible,
   thresholds: Thresholds,
@@ -23,8 +29,12 @@ pub fn Season.tally(
   claim result.size == @last.day_number() - @first.day_number() + 1
   claim every at, day in result { day.date.day_number() == @first.day_number() + at }
 
-  // A date that wasn't recorded is a day with neither reading.
-  claim every day in result { day.readings == (recorded.get(day.date) else :neither) }
+  // A date that isn't in the file is a day with neither reading.
+  claim every day in result { day.entry == file.entries.get(day.date) }
+  claim every day in result {
+    day.readings == (file.entries.get(day.date)?.readings else :neither)
+  }
+
   claim every day in result { day.limits == calendar?.row_for(day.date) }
   claim every day in result {
     limited_heat(day.readings, day.limits, plausible, thresholds) returns _
@@ -47,11 +57,12 @@ pub fn Season.tally(
     invariant total.upper == days.sum(day => day.heat.upper)
     invariant 0 <= total.lower <= total.upper
 
-    readings = recorded.get(date) else :neither
+    entry: read Entry? = file.entries.get(date)
+    readings = entry?.readings else :neither
     limits = calendar?.row_for(date)
     heat = limited_heat(readings, limits, plausible, thresholds)
     total = total.plus(heat)
-    days.push(Day { date, readings, limits, heat, total })
+    days.push(Day { date, entry, readings, limits, heat, total })
   }
 
   days
@@ -73,14 +84,14 @@ pub spec fn could_have_been(
 pub proof fn real_total_is_bounded(
   weather: [Wave],
   season: Season,
-  recorded: Map<Date, Readings>,
+  file: WeatherFile,
   calendar: Calendar?,
   plausible: Plausible,
   thresholds: Thresholds,
 ) {
   require every wave in weather { wave.heat(thresholds) returns _ }
 
-  claim if season.tally(recorded, calendar, plausible, thresholds) returns days {
+  claim if season.tally(file, calendar, plausible, thresholds) returns days {
     if could_have_been(weather, days, plausible, thresholds) {
       every at, day in days {
         day.total.lower <= weather[..at + 1].sum(wave => wave.heat(thresholds)) <= day.total.upper
@@ -88,7 +99,7 @@ pub proof fn real_total_is_bounded(
     }
   }
 
-  if season.tally(recorded, calendar, plausible, thresholds) returns days {
+  if season.tally(file, calendar, plausible, thresholds) returns days {
     if could_have_been(weather, days, plausible, thresholds) {
       // Each day's real heat is within that day's bounds, so their sums are in the same order.
       prove every at, day in days {

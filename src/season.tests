@@ -1,4 +1,5 @@
 import ./units { DegreeDays }
+import ./weather_file { file_of }
 
 const vines = Thresholds { base: 10, cutoff: 30 }
 const spring = Plausible { coldest: 5, warmest: 25 }
@@ -7,10 +8,9 @@ fn date(text: Str) -> Date { Date.read(text) else panic("that's a date") }
 
 test "absent dates widen the total, and dates outside the season add nothing" {
   mild = Readings.both(Wave { low: 12, high: 20 })
-  recorded = Map.of(["2028-03-01", "2028-02-28", "2028-02-01"], text => (date(text), mild))
-  days = Season { first: date("2028-02-27"), last: date("2028-03-02") }.tally(
-    recorded, none, spring, vines,
-  )
+  file = file_of(Map.of(["2028-03-01", "2028-02-28", "2028-02-01"], text => (date(text), mild)))
+  days =
+    Season { first: date("2028-02-27"), last: date("2028-03-02") }.tally(file, none, spring, vines)
   expect days.map(day => "{day.date} {F64(day.total.lower)} {F64(day.total.upper)}") == [
     "2028-02-27 0 15",
     "2028-02-28 6 21",
@@ -43,8 +43,9 @@ test "the real total stays in range, whatever is lost" (
     }
   }
 
+  file = file_of(recorded)
   var real: DegreeDays = 0
-  for at, day in Season { first, last }.tally(recorded, none, plausible, thresholds) {
+  for at, day in Season { first, last }.tally(file, none, plausible, thresholds) {
     real += weather[at].0.heat(thresholds)
     expect day.total.lower <= real <= day.total.upper
   }

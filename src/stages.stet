@@ -1,6 +1,6 @@
 // Whether the vines have had enough heat for a stage, such as flowering.
 import time { Date }
-import ./bounds { Plausible, Readings }
+import ./bounds { Plausible }
 import ./calendar { Calendar }
 import ./season { Day, Season, could_have_been, real_total_is_bounded }
 import ./units { DegreeDays }
@@ -75,7 +75,7 @@ pub proof fn plain_verdict_needs_no_day_to_come(days: [Day], target: Target, fil
 pub proof fn verdict_is_true_of_real_weather(
   weather: [Wave],
   season: Season,
-  recorded: Map<Date, Readings>,
+  file: WeatherFile,
   calendar: Calendar?,
   plausible: Plausible,
   thresholds: Thresholds,
@@ -84,7 +84,7 @@ pub proof fn verdict_is_true_of_real_weather(
 ) {
   require every wave in weather { wave.heat(thresholds) returns _ }
 
-  claim if season.tally(recorded, calendar, plausible, thresholds) returns days {
+  claim if season.tally(file, calendar, plausible, thresholds) returns days {
     if could_have_been(weather, days, plausible, thresholds)
         and judge(days, target, last_reading) returns verdict {
       real_total = weather.sum(wave => wave.heat(thresholds))
@@ -96,5 +96,5 @@ pub proof fn verdict_is_true_of_real_weather(
     }
   }
 
-  real_total_is_bounded(weather, season, recorded, calendar, plausible, thresholds)
+  real_total_is_bounded(weather, season, file, calendar, plausible, thresholds)
 }

@@ -16,12 +16,6 @@ pub table Fault  | note: Str {
 pub data Entry { readings: Readings, faults: List<Fault>, line: Int }
 pub data WeatherFile { entries: Map<Date, Entry> }
 
-pub fn WeatherFile.readings(self) -> Map<Date, Readings> {
-  claim every date: Date { result.get(date) == @entries.get(date)?.readings }
-
-  Map.of_pairs(@entries.map((date, entry) => (date, entry.readings)))
-}
-
 // The latest date with a usable reading, even just one.
 pub fn WeatherFile.last_reading(self) -> Date? {
   claim if result is some(last) {

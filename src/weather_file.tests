@@ -1,5 +1,15 @@
 const april_first = Date { year: 2026, month: 4, day: 1 }
 
+// Makes a file with these readings, and nothing suspect.
+pub fn file_of(recorded: Map<Date, Readings>) -> WeatherFile {
+  entries = recorded.map((date, readings) => (date, Entry { readings, faults: [], line: 2 }))
+  WeatherFile { entries: Map.of_pairs(entries) }
+}
+
+fn WeatherFile.readings(self) -> Map<Date, Readings> {
+  Map.of_pairs(@entries.map((date, entry) => (date, entry.readings)))
+}
+
 fn read_row(cells: Str) -> (Readings, List<Fault>) {
   file = parse("date,low,high\n2026-04-01,{cells}\n")
   entry = file.entries.get(april_first) else panic("the row has that date")
