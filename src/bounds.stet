@@ -8,6 +8,8 @@ pub fn Bounds.plus(self, other: Bounds) -> Bounds {
   Bounds { lower: @lower + other.lower, upper: @upper + other.upper }
 }
 
+pub type Side = low | high
+
 // The usable readings for one day.
 pub type Readings = both(Wave) | low_only(Temperature) | high_only(Temperature) | neither
 

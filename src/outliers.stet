@@ -1,10 +1,9 @@
 // Which usable reading is farthest outside the plausible range, as a logger's code would be.
 import time { Date }
-import ./bounds { Plausible }
+import ./bounds { Plausible, Side }
 import ./season { Day }
 import ./units { Degrees, Temperature }
 
-pub type Side = low | high
 pub data Reading { date: Date, side: Side, degrees: Temperature }
 
 // A tie goes to the first of `days`, and then to the low.

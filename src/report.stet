@@ -4,10 +4,10 @@ import unicode
 import ./bounds { Plausible }
 import ./calendar { Calendar }
 import ./figures
-import ./limits { Limits }
 import ./outliers
 import ./season { Day, Season }
 import ./stages { Stage, Verdict }
+import ./story { Assumption, Gap, Range }
 import ./units { Temperature }
 import ./wave { Thresholds }
 import ./weather_file { WeatherFile }
@@ -41,12 +41,13 @@ pub fn write(
 fn heading(dates: Season, has_limits: Bool, plausible: Plausible, thresholds: Thresholds) -> Text {
   (base, cutoff) = (figures.temperature(thresholds.base), figures.temperature(thresholds.cutoff))
   exception = if has_limits { ", unless its note says otherwise" } else { "" }
+  usual = Range { least: plausible.coldest, most: plausible.warmest }
   "Degree-days from {dates.first} to {dates.last}, with base {base} and cutoff {cutoff}.\n"
-    + "A missing reading is {taken_to_be(plausible.coldest, plausible.warmest)}{exception}.\n"
+    + "A missing reading is {taken_to_be(usual)}{exception}.\n"
 }
 
-fn taken_to_be(least: Temperature, most: Temperature) -> Text {
-  "taken to be between {figures.temperature(least)} and {figures.temperature(most)}"
+fn taken_to_be(range: Range) -> Text {
+  "taken to be between {figures.temperature(range.least)} and {figures.temperature(range.most)}"
 }
 
 fn daily_table(days: [Day], plausible: Plausible) -> Text {
@@ -77,70 +78,66 @@ fn notes(day: Day, plausible: Plausible) -> List<Text> {
   }
 
   // A reading that's outside its own limits is always flagged, by the last note.
-  claim if day.limits is some(row) {
-    if (day.readings.low() is some(low) and (low < row.low_min or low > row.low_max))
-        or (day.readings.high() is some(high) and (high < row.high_min or high > row.high_max)) {
-      result.last() == "outside limits line {row.line}"
+  claim if day.limits is some(limits) {
+    if (day.readings.low() is some(low) and (low < limits.low_min or low > limits.low_max))
+        or (day.readings.high() is some(high)
+          and (high < limits.high_min or high > limits.high_max)) {
+      result.last() == "outside limits line {limits.line}"
     }
   }
 
   var found = List<Text>()
-  match day.readings {
-    :both(_) => {}
-    :low_only(_) => found.push("high missing")
-    :high_only(_) => found.push("low missing")
-    :neither => found.push(if day.entry is none { "not in the file" } else { "both missing" })
-  }
-
-  if ranges_by_limits(day) is some(ranges) {
-    found.push(ranges)
-  } else if day.readings.unusual_range(plausible) is some((least, most)) {
-    found.push("{taken_to_be(least, most)} instead")
+  if story.gap(day) is some(gap) { found.push(gap_note(gap)) }
+  if story.assumption(day, plausible) is some(assumption) {
+    found.push(assumption_note(assumption))
   }
 
   if day.entry is some(entry) {
     for fault in entry.faults { found.push("line {entry.line}: {fault.note}") }
   }
 
-  if day.readings.has_implausible(plausible) { found.push("outside the plausible range") }
-  if broken_limits(day) is some(limits) { found.push("outside limits line {limits.line}") }
+  if story.has_implausible_reading(day, plausible) { found.push("outside the plausible range") }
+  if story.broken_limits(day) is some(limits) { found.push("outside limits line {limits.line}") }
   found
 }
 
-// The row that covers the day, if a reading is outside it.
-fn broken_limits(day: Day) -> Limits? {
-  limits = try day.limits
-  if limits.excludes(day.readings) { limits } else { none }
+table gap_note(gap: Gap) -> Str {
+  :low         => "low missing"
+  :high        => "high missing"
+  :both        => "both missing"
+  :whole_entry => "not in the file"
 }
 
-// What each missing reading is taken to be, if the day uses a row of limits.
-fn ranges_by_limits(day: Day) -> Text? {
-  limits = try day.limits
-  (coolest, warmest) = try limits.extremes(day.readings)
-  var ranges = List<Text>()
-  if day.readings.low() is none { ranges.push("low {range(coolest.low, warmest.low)}") }
-  if day.readings.high() is none { ranges.push("high {range(coolest.high, warmest.high)}") }
-  "{ranges.join(" and ")} by limits line {limits.line}"
+fn assumption_note(assumption: Assumption) -> Text {
+  match assumption {
+    :by_limits(low, high, line) => {
+      var ranges = List<Text>()
+      if low is some(range) { ranges.push("low {from_to(range)}") }
+      if high is some(range) { ranges.push("high {from_to(range)}") }
+      "{ranges.join(" and ")} by limits line {line}"
+    }
+    :unusual(_, range) => "{taken_to_be(range)} instead"
+  }
 }
 
-fn range(least: Temperature, most: Temperature) -> Text {
-  "{figures.temperature(least)} to {figures.temperature(most)}"
+fn from_to(range: Range) -> Text {
+  "{figures.temperature(range.least)} to {figures.temperature(range.most)}"
 }
 
 fn season_total(days: [Day], plausible: Plausible) -> Text {
   last = days.last() else panic("a season has at least one day")
-  incomplete = days.count(day => day.readings is not :both(_))
+  incomplete = days.count(day => story.gap(day) is not none)
   var text =
     "Total: {figures.heat(last.total)} degree-days over {days.size.with_noun("day", "days")}, "
       + "{incomplete.with_commas()} with missing readings.\n"
 
-  implausible = days.count(day => day.readings.has_implausible(plausible))
+  implausible = days.count(day => story.has_implausible_reading(day, plausible))
   if implausible > 0 {
     text += "Warning: {implausible.with_noun("day has", "days have")} a reading outside the plausible range, which was used as written.\n"
     text += "If it's right, --coldest and --warmest may be too close together for the missing readings.\n"
   }
 
-  outside = days.count(day => broken_limits(day) is not none)
+  outside = days.count(day => story.broken_limits(day) is not none)
   if outside > 0 {
     text += "Warning: {outside.with_noun("day has", "days have")} a reading outside the limits, which may be too tight.\n"
   }
@@ -158,7 +155,9 @@ fn in_place_of_notes(days: [Day], plausible: Plausible) -> List<Text> {
   }
 
   claim every day in days {
-    if day.limits is some(row) and day.readings is not :both(_) and not row.excludes(day.readings) {
+    if day.limits is some(limits)
+        and day.readings is not :both(_)
+        and not limits.excludes(day.readings) {
       not result.is_empty()
     }
   }
@@ -176,22 +175,21 @@ fn in_place_of_notes(days: [Day], plausible: Plausible) -> List<Text> {
   }
 
   for day in days {
-    if not uses_limits(day) and day.readings.unusual_range(plausible) is some((least, most)) {
-      missing = if day.readings.low() is none { "low" } else { "high" }
+    if story.assumption(day, plausible) is some(:unusual(side, range)) {
       lines.push(
-        "Warning: the missing {missing} on {day.date} was {taken_to_be(least, most)} instead.\n"
+        "Warning: the missing {side.name} on {day.date} was {taken_to_be(range)} instead.\n"
       )
     }
   }
 
-  limited = days.count(day => uses_limits(day))
+  limited = days.count(day => story.assumption(day, plausible) is some(:by_limits(_, _, _)))
   if limited > 0 {
     lines.push(
       "Warning: {limited.with_noun("day has", "days have")} a missing reading that was taken to be within the limits for its date instead.\n"
     )
   }
 
-  suspect = days.count(day => day.entry is some(entry) and not entry.faults.is_empty())
+  suspect = days.count(day => story.has_suspect_reading(day))
   if suspect > 0 {
     lines.push(
       "Warning: {suspect.with_noun("day has", "days have")} a suspect reading, which was treated as missing.\n"
@@ -204,8 +202,6 @@ fn in_place_of_notes(days: [Day], plausible: Plausible) -> List<Text> {
 
   lines
 }
-
-fn uses_limits(day: Day) -> Bool { day.limits?.extremes(day.readings) is not none }
 
 fn stage_table(days: [Day], targets: [Stage], last_reading: Date?) -> Text {
   var rows: List<List<Text>> = [["stage", "target", "status"]]
