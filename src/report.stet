@@ -23,7 +23,7 @@ pub fn write(
 ) -> Text {
   days = dates.tally(file, calendar, plausible, thresholds)
   var sections: List<Text> = [heading(dates, calendar is not none, plausible, thresholds)]
-  total = season_total(days, plausible)
+  total = season_total(days, plausible).join("")
   if is_short {
     sections.push(total + in_place_of_notes(days, plausible).join(""))
   } else {
@@ -124,25 +124,35 @@ fn from_to(range: Range) -> Text {
   "{figures.temperature(range.least)} to {figures.temperature(range.most)}"
 }
 
-fn season_total(days: [Day], plausible: Plausible) -> Text {
+// The total, and the warnings that both reports give.
+fn season_total(days: [Day], plausible: Plausible) -> List<Text> {
   last = days.last() else panic("a season has at least one day")
   incomplete = days.count(day => story.gap(day) is not none)
-  var text =
+  var lines: List<Text> = [
     "Total: {figures.heat(last.total)} degree-days over {days.size.with_noun("day", "days")}, "
-      + "{incomplete.with_commas()} with missing readings.\n"
+      + "{incomplete.with_commas()} with missing readings.\n",
+  ]
 
   implausible = days.count(day => story.has_implausible_reading(day, plausible))
+  lines += days_warning(
+    implausible,
+    "a reading outside the plausible range, which was used as written",
+  )
   if implausible > 0 {
-    text += "Warning: {implausible.with_noun("day has", "days have")} a reading outside the plausible range, which was used as written.\n"
-    text += "If it's right, --coldest and --warmest may be too close together for the missing readings.\n"
+    lines.push(
+      "If it's right, --coldest and --warmest may be too close together for the missing readings.\n"
+    )
   }
 
   outside = days.count(day => story.broken_limits(day) is not none)
-  if outside > 0 {
-    text += "Warning: {outside.with_noun("day has", "days have")} a reading outside the limits, which may be too tight.\n"
-  }
+  lines += days_warning(outside, "a reading outside the limits, which may be too tight")
+  lines
+}
 
-  text
+// A line that says how many days have something, or no line if none has.
+fn days_warning(count: Size, what: Str) -> List<Text> {
+  if count == 0 { return [] }
+  ["Warning: {count.with_noun("day has", "days have")} {what}.\n"]
 }
 
 // The short report has no notes, so these lines say what the grower mustn't miss of them: that a
@@ -183,18 +193,13 @@ fn in_place_of_notes(days: [Day], plausible: Plausible) -> List<Text> {
   }
 
   limited = days.count(day => story.assumption(day, plausible) is some(:by_limits(_, _, _)))
-  if limited > 0 {
-    lines.push(
-      "Warning: {limited.with_noun("day has", "days have")} a missing reading that was taken to be within the limits for its date instead.\n"
-    )
-  }
+  lines += days_warning(
+    limited,
+    "a missing reading that was taken to be within the limits for its date instead",
+  )
 
   suspect = days.count(day => story.has_suspect_reading(day))
-  if suspect > 0 {
-    lines.push(
-      "Warning: {suspect.with_noun("day has", "days have")} a suspect reading, which was treated as missing.\n"
-    )
-  }
+  lines += days_warning(suspect, "a suspect reading, which was treated as missing")
 
   if not lines.is_empty() {
     lines.push("Run without --summary to see each day's note.\n")
