@@ -5,6 +5,7 @@ import system
 import time { Date }
 import ./bounds { Plausible }
 import ./calendar { Calendar }
+import ./findings { Findings, Request }
 import ./limits_file
 import ./report
 import ./season { Season }
@@ -109,10 +110,15 @@ fn run(options: Options) {
   file = weather_file.parse(io.reader_or_stdin(options.file.path()).read_all())
   plausible = Plausible { coldest: options.coldest, warmest: options.warmest }
   calendar = read_limits(options.limits, plausible)
-  thresholds = Thresholds { base: options.base, cutoff: options.cutoff }
-  targets = options.stages.map(((name, target)) => Stage { name, target })
-  dates = choose_season(options, file)
-  text = report.write(file, dates, calendar, plausible, thresholds, targets, options.summary)
+  request = Request {
+    season: choose_season(options, file),
+    thresholds: Thresholds { base: options.base, cutoff: options.cutoff },
+    plausible,
+    calendar,
+    stages: options.stages.map(((name, target)) => Stage { name, target }),
+  }
+
+  text = report.write(Findings(file, request), if options.summary { :short } else { :full })
   io.with_stdout(add => add(text))
 }
 

@@ -1,47 +1,37 @@
 // The text that the grower reads.
-import time { Date }
 import unicode
 import ./bounds { Plausible }
-import ./calendar { Calendar }
 import ./figures
+import ./findings { Findings, Request }
 import ./outliers
-import ./season { Day, Season }
+import ./season { Day }
 import ./stages { Stage, Verdict }
 import ./story { Assumption, Gap, Range }
 import ./units { Temperature }
-import ./wave { Thresholds }
-import ./weather_file { WeatherFile }
 
-pub fn write(
-  file: WeatherFile,
-  dates: Season,
-  calendar: Calendar?,
-  plausible: Plausible,
-  thresholds: Thresholds,
-  targets: [Stage],
-  is_short: Bool = false,
-) -> Text {
-  days = dates.tally(file, calendar, plausible, thresholds)
-  var sections: List<Text> = [heading(dates, calendar is not none, plausible, thresholds)]
-  total = season_total(days, plausible).join("")
-  if is_short {
-    sections.push(total + in_place_of_notes(days, plausible).join(""))
-  } else {
-    sections.push(daily_table(days, plausible))
-    sections.push(total)
+// A short report leaves out the daily table.
+pub type Length = full | short
+
+pub fn write(findings: Findings, length: Length) -> Text {
+  days = findings.days
+  plausible = findings.request.plausible
+  var sections: List<Text> = [heading(findings.request)]
+  var totals = season_total(days, plausible)
+  match length {
+    :full => sections.push(daily_table(days, plausible))
+    :short => totals += in_place_of_notes(days, plausible)
   }
 
-  if not targets.is_empty() {
-    sections.push(stage_table(days, targets, file.last_reading()))
-  }
-
+  sections.push(totals.join(""))
+  if not findings.verdicts.is_empty() { sections.push(stage_table(findings.verdicts)) }
   sections.join("\n")
 }
 
-fn heading(dates: Season, has_limits: Bool, plausible: Plausible, thresholds: Thresholds) -> Text {
+fn heading(request: Request) -> Text {
+  Request { season: dates, thresholds, plausible, calendar, .. } = request
   (base, cutoff) = (figures.temperature(thresholds.base), figures.temperature(thresholds.cutoff))
-  exception = if has_limits { ", unless its note says otherwise" } else { "" }
   usual = Range { least: plausible.coldest, most: plausible.warmest }
+  exception = if calendar is none { "" } else { ", unless its note says otherwise" }
   "Degree-days from {dates.first} to {dates.last}, with base {base} and cutoff {cutoff}.\n"
     + "A missing reading is {taken_to_be(usual)}{exception}.\n"
 }
@@ -208,11 +198,11 @@ fn in_place_of_notes(days: [Day], plausible: Plausible) -> List<Text> {
   lines
 }
 
-fn stage_table(days: [Day], targets: [Stage], last_reading: Date?) -> Text {
+fn stage_table(verdicts: [(Stage, Verdict)]) -> Text {
   var rows: List<List<Text>> = [["stage", "target", "status"]]
-  for stage in targets {
+  for (stage, verdict) in verdicts {
     target = stage.target.text().without_trailing_zeros()
-    rows.push([stage.name, target, status(stages.judge(days, stage.target, last_reading))])
+    rows.push([stage.name, target, status(verdict)])
   }
 
   unicode.format_table(rows, [:left, :right, :left])

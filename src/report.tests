@@ -1,8 +1,10 @@
 import time { Date }
 import ./bounds { Bounds }
 import ./limits_file
+import ./season { Season }
 import ./units { DegreeDays, Degrees }
-import ./wave { Wave }
+import ./wave { Thresholds, Wave }
+import ./weather_file
 
 // A change in any reading changes the day's heat.
 const widest = Thresholds { base: -90, cutoff: 140 }
@@ -25,8 +27,8 @@ test "a day's figures follow from what the report says about its missing reading
   cells = if is_low { "{reading}," } else { ",{reading}" }
   file = weather_file.parse("date,low,high\n2026-05-01,{cells}")
   date = file.entries.keys()[0]
-  is_short = each(false, true)
-  report = write(file, Season { first: date, last: date }, none, plausible, widest, [], is_short)
+  request = Request { season: Season { first: date, last: date }, thresholds: widest, plausible }
+  report = write(Findings(file, request), each(Length.all))
 
   (least, most) = stated_range(report)
   (coolest, warmest) = if is_low {
@@ -70,7 +72,7 @@ table Row     | cells: Str | is_usable: Bool | lower: Int | upper: Int {
 test "a stage is plainly reached just when the days up to the last reading are enough" (
   rows: Map<Offset, Row>,
   ends: (Offset, Offset),
-  is_short: Bool,
+  length: Length,
 ) {
   lines = rows.map((offset, row) => "\n{date_at(offset)},{row.cells}")
   file = weather_file.parse("date,low,high{lines.join("")}")
@@ -88,9 +90,15 @@ test "a stage is plainly reached just when the days up to the last reading are e
 
   for total in [recorded, recorded + 1, lower, lower + 1, upper + 1].filter(total => total > 0) {
     target = DegreeDays.read("{total}") else panic("that's a number")
-    targets = [Stage { name: "set", target }]
-    report =
-      write(file, season_between(ends.0, ends.1), calendar, year_round, vines, targets, is_short)
+    request = Request {
+      season: season_between(ends.0, ends.1),
+      thresholds: vines,
+      plausible: year_round,
+      calendar,
+      stages: [Stage { name: "set", target }],
+    }
+
+    report = write(Findings(file, request), length)
     expect report.contains("reached") == (total <= lower)
     expect report.ends_with(", but only by counting days after the last reading\n")
       == (recorded < total <= lower)
