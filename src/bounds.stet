@@ -8,6 +8,20 @@ pub fn Bounds.plus(self, other: Bounds) -> Bounds {
   Bounds { lower: @lower + other.lower, upper: @upper + other.upper }
 }
 
+// The coolest and the warmest that a day could have been.
+pub data Extremes { coolest: Wave, warmest: Wave }
+
+// Extremes that leave just one wave give its one figure, as for a measured day. Others lean
+// outward.
+pub fn Extremes.heat(self, thresholds: Thresholds) -> Bounds {
+  if @coolest == @warmest {
+    heat = @coolest.heat(thresholds)
+    return Bounds { lower: heat, upper: heat }
+  }
+
+  Bounds { lower: @coolest.heat(thresholds, :down), upper: @warmest.heat(thresholds, :up) }
+}
+
 pub type Side = low | high
 
 // The usable readings for one day.
@@ -29,7 +43,7 @@ pub fn Readings.high(self) -> Temperature? {
   }
 }
 
-// The grower's limits for a reading that's missing.
+// The range that a missing reading is taken to be in, from --coldest to --warmest.
 pub data Plausible { coldest: Temperature, warmest: Temperature } where coldest < warmest
 
 pub fn Plausible.has(self, temperature: Temperature) -> Bool { @coldest <= temperature <= @warmest }
@@ -39,16 +53,16 @@ pub fn Readings.has_implausible(self, plausible: Plausible) -> Bool {
     or (@high() is some(high) and not plausible.has(high))
 }
 
-// The coolest and the warmest that the day could have been. If its one reading leaves the other no
-// room in the plausible range, that range was wrong for this day, and can't be what limits it.
-fn Readings.extremes(self, plausible: Plausible) -> (Wave, Wave) {
+// If the day's one reading leaves the other no room in the plausible range, that range was wrong
+// for this day, and can't be what bounds it.
+fn Readings.extremes(self, plausible: Plausible) -> Extremes {
   claim every real: Wave {
     if could_be(real, self, plausible) {
-      is_no_warmer(result.0, real) and is_no_warmer(real, result.1)
+      is_no_warmer(result.coolest, real) and is_no_warmer(real, result.warmest)
     }
   }
 
-  match self {
+  (coolest, warmest) = match self {
     :both(wave) => (wave, wave)
     :low_only(low) => {
       high = if low < plausible.warmest { plausible.warmest } else { highest_possible }
@@ -60,12 +74,14 @@ fn Readings.extremes(self, plausible: Plausible) -> (Wave, Wave) {
     }
     :neither => (steady(plausible.coldest), steady(plausible.warmest))
   }
+
+  Extremes { coolest, warmest }
 }
 
 // The least and the most that a day's one missing reading is taken to be, if that goes beyond the
 // plausible range.
 pub fn Readings.unusual_range(self, plausible: Plausible) -> (Temperature, Temperature)? {
-  (coolest, warmest) = @extremes(plausible)
+  Extremes { coolest, warmest } = @extremes(plausible)
   (least, most) = match self {
     :low_only(_) => (coolest.high, warmest.high)
     :high_only(_) => (coolest.low, warmest.low)
@@ -99,12 +115,7 @@ pub fn Readings.heat(self, plausible: Plausible, thresholds: Thresholds) -> Boun
       and result.upper == thresholds.steady_heat(high)
   }
 
-  (coolest, warmest) = @extremes(plausible)
-  is_measured = self is :both(_)
-  Bounds {
-    lower: coolest.heat(thresholds, if is_measured { :nearest } else { :down }),
-    upper: warmest.heat(thresholds, if is_measured { :nearest } else { :up }),
-  }
+  @extremes(plausible).heat(thresholds)
 }
 
 // Whether the real day agrees with the readings that there are, and was plausible where there's

@@ -36,6 +36,16 @@ test "the range covers any possible reading just when there's no plausible room"
     == Bounds { lower: Wave { low: -90, high: 12 }.heat(vines), upper: 2 }
 }
 
+test "a lone reading at the end of the possible range leaves one wave, which no lean changes" (
+  plausible: Plausible,
+  thresholds: Thresholds,
+) {
+  (readings, wave) =
+    each((Readings.low_only(140), steady(140)), (Readings.high_only(-90), steady(-90)))
+  expect readings.heat(plausible, thresholds)
+    == Bounds { lower: wave.heat(thresholds, :down), upper: wave.heat(thresholds, :up) }
+}
+
 test "either reading is implausible when it's past either end of the range" {
   cases: List<(Temperature, Bool)> = [(4.999999, true), (5, false), (25, false), (25.000001, true)]
   for (reading, is_outside) in cases {

@@ -1,5 +1,5 @@
 // How a row of the grower's limits narrows a day that lacks a reading.
-import ./bounds { Bounds, Plausible, Readings, day_is_bounded, is_in_order }
+import ./bounds { Bounds, Extremes, Plausible, Readings, day_is_bounded, is_in_order }
 import ./units { Temperature }
 import ./wave { Thresholds, Wave }
 
@@ -18,28 +18,30 @@ pub fn Limits.excludes(self, readings: Readings) -> Bool {
     or (readings.high() is some(high) and not (@high_min <= high <= @high_max))
 }
 
-// The coolest and the warmest that the day could have been, or none if it doesn't use this row.
-// If its one reading is outside the row, the row was wrong for this day, and can't limit the other.
-pub fn Limits.extremes(self, readings: Readings) -> (Wave, Wave)? {
+// This is none if the day doesn't use the row. If its one reading is outside the row, the row was
+// wrong for this day, and can't limit the other.
+pub fn Limits.extremes(self, readings: Readings) -> Extremes? {
   claim (result is not none) == @apply_to(readings)
 
   // The days between the two are just those that have these readings and that the row allows.
-  claim if result is some((coolest, warmest)) {
+  claim if result is some(Extremes { coolest, warmest }) {
     every real: Wave {
       (coolest.low <= real.low <= warmest.low and coolest.high <= real.high <= warmest.high)
         == (@allow(real) and has_readings(real, readings))
     }
   }
 
-  claim if result is some((coolest, warmest)) { @allow(coolest) and @allow(warmest) }
+  claim if result is some(Extremes { coolest, warmest }) { @allow(coolest) and @allow(warmest) }
 
   if @excludes(readings) { return none }
-  match readings {
-    :both(_) => none
+  (coolest, warmest) = match readings {
+    :both(_) => return none
     :low_only(low) => (Wave { low, high: max(@high_min, low) }, Wave { low, high: @high_max })
     :high_only(high) => (Wave { low: @low_min, high }, Wave { low: min(@low_max, high), high })
     :neither => (Wave { low: @low_min, high: @high_min }, Wave { low: @low_max, high: @high_max })
   }
+
+  Extremes { coolest, warmest }
 }
 
 // A day's heat, given the row that covers its date, if any. That has to be in the plausible range.
@@ -56,23 +58,20 @@ pub fn limited_heat(
   claim if not (limits is some(row) and row.apply_to(readings)) { result == without }
 
   // They narrow it at least as far as the coolest and the warmest day that they allow.
-  claim if limits?.extremes(readings) is some((coolest, warmest)) and coolest != warmest {
+  claim if limits?.extremes(readings) is some(Extremes { coolest, warmest })
+      and coolest != warmest {
     coolest.heat(thresholds, :down) <= result.lower
       and result.upper <= warmest.heat(thresholds, :up)
   }
 
   usual = readings.heat(plausible, thresholds)
-  (coolest, warmest) = limits?.extremes(readings) else return usual
-
-  // Limits that leave just one wave give the single figure that it would have if it were measured.
-  is_known = coolest == warmest
-  lower = coolest.heat(thresholds, if is_known { :nearest } else { :down })
-  upper = warmest.heat(thresholds, if is_known { :nearest } else { :up })
+  extremes = limits?.extremes(readings) else return usual
+  narrowed = extremes.heat(thresholds)
 
   // Float error can round a cooler day a billionth above a warmer one, so even a row that's inside
   // the plausible range could give the looser bound. Both bounds are sound, so this takes the
   // tighter.
-  heat = Bounds { lower: max(lower, usual.lower), upper: min(upper, usual.upper) }
+  heat = Bounds { lower: max(narrowed.lower, usual.lower), upper: min(narrowed.upper, usual.upper) }
 
   // Stages are judged on this, and proofs can't follow the trigonometry.
   if heat.lower > heat.upper { panic("a warmer day never has less heat") }

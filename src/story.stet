@@ -1,5 +1,5 @@
 // What the grower should know about a day, besides its heat. report.stet has the words for it.
-import ./bounds { Plausible, Side }
+import ./bounds { Extremes, Plausible, Side }
 import ./limits { Limits }
 import ./season { Day }
 import ./units { Temperature }
@@ -26,7 +26,8 @@ pub type Assumption =
 // A row of limits that the day uses beats an unusual range.
 pub fn assumption(day: Day, plausible: Plausible) -> Assumption? {
   (low, high) = (day.readings.low(), day.readings.high())
-  if day.limits is some(limits) and limits.extremes(day.readings) is some((coolest, warmest)) {
+  if day.limits is some(limits) and limits.extremes(day.readings) is some(extremes) {
+    Extremes { coolest, warmest } = extremes
     return :by_limits(
       if low is none { Range { least: coolest.low, most: warmest.low } } else { none },
       if high is none { Range { least: coolest.high, most: warmest.high } } else { none },
