@@ -57,7 +57,7 @@ pub fn Readings.has_implausible(self, plausible: Plausible) -> Bool {
 // for this day, and can't be what bounds it.
 fn Readings.extremes(self, plausible: Plausible) -> Extremes {
   claim every real: Wave {
-    if could_be(real, self, plausible) {
+    if is_plausible_for(real, self, plausible) {
       is_no_warmer(result.coolest, real) and is_no_warmer(real, result.warmest)
     }
   }
@@ -120,7 +120,7 @@ pub fn Readings.heat(self, plausible: Plausible, thresholds: Thresholds) -> Boun
 
 // Whether the real day agrees with the readings that there are, and was plausible where there's
 // none. A missing reading that has no plausible room could be anything.
-spec fn could_be(real: Wave, readings: Readings, plausible: Plausible) -> Bool {
+spec fn is_plausible_for(real: Wave, readings: Readings, plausible: Plausible) -> Bool {
   match readings {
     :both(wave) => real == wave
     :low_only(low) => real.low == low
@@ -132,15 +132,6 @@ spec fn could_be(real: Wave, readings: Readings, plausible: Plausible) -> Bool {
 }
 
 spec fn is_no_warmer(a: Wave, b: Wave) -> Bool { a.low <= b.low and a.high <= b.high }
-
-// Whatever plausible weather a day with no readings had, its heat is within its bounds.
-pub proof fn missing_day_is_bounded(real: Wave, plausible: Plausible, thresholds: Thresholds) {
-  require could_be(real, :neither, plausible)
-
-  claim if Readings.neither.heat(plausible, thresholds) returns bounds {
-    if real.heat(thresholds) returns heat { bounds.lower <= heat <= bounds.upper }
-  }
-}
 
 // Whether no cooler day has more heat than `real`, and no warmer day has less, when those are
 // rounded as bounds are. Proofs can't follow the trigonometry, so wave.tests and bounds.tests
@@ -159,14 +150,16 @@ pub spec fn is_in_order(real: Wave, thresholds: Thresholds) -> Bool {
   }
 }
 
-// All that a day's bounds take for granted about its real weather.
-pub spec fn Readings.covers(
-  self,
+// All that a day's bounds take for granted about its real weather, if it has no row of limits. It
+// was plausible, and if it has just one reading, a warmer day never has less heat.
+pub spec fn assumptions_hold_without_limits(
   real: Wave,
+  readings: Readings,
   plausible: Plausible,
   thresholds: Thresholds,
 ) -> Bool {
-  could_be(real, self, plausible) and (self is :both(_) | :neither or is_in_order(real, thresholds))
+  is_plausible_for(real, readings, plausible)
+    and (readings is :both(_) | :neither or is_in_order(real, thresholds))
 }
 
 // Whichever readings were lost, a day's real heat is within its bounds.
@@ -176,7 +169,7 @@ pub proof fn day_is_bounded(
   plausible: Plausible,
   thresholds: Thresholds,
 ) {
-  require readings.covers(real, plausible, thresholds)
+  require assumptions_hold_without_limits(real, readings, plausible, thresholds)
 
   claim if readings.heat(plausible, thresholds) returns bounds {
     if real.heat(thresholds) returns heat { bounds.lower <= heat <= bounds.upper }

@@ -1,5 +1,8 @@
 // How a row of the grower's limits narrows a day that lacks a reading.
-import ./bounds { Bounds, Extremes, Plausible, Readings, day_is_bounded, is_in_order }
+import ./bounds {
+  Bounds, Extremes, Plausible, Readings, assumptions_hold_without_limits, day_is_bounded,
+  is_in_order,
+}
 import ./units { Temperature }
 import ./wave { Thresholds, Wave }
 
@@ -97,15 +100,16 @@ spec fn has_readings(real: Wave, readings: Readings) -> Bool {
     and (if readings.high() is some(high) { real.high == high })
 }
 
-// All that a day's bounds take for granted about its real weather.
-pub spec fn fits(
+// All that a day's bounds take for granted about its real weather, given its row of limits, if any.
+// A day that uses the row also has to have been within it.
+pub spec fn assumptions_hold_with_limits(
   real: Wave,
   readings: Readings,
   limits: Limits?,
   plausible: Plausible,
   thresholds: Thresholds,
 ) -> Bool {
-  readings.covers(real, plausible, thresholds)
+  assumptions_hold_without_limits(real, readings, plausible, thresholds)
     and if limits is some(row) and row.apply_to(readings) {
       row.allow(real) and is_in_order(real, thresholds)
     }
@@ -119,7 +123,7 @@ pub proof fn limited_day_is_bounded(
   plausible: Plausible,
   thresholds: Thresholds,
 ) {
-  require fits(real, readings, limits, plausible, thresholds)
+  require assumptions_hold_with_limits(real, readings, limits, plausible, thresholds)
 
   claim if limited_heat(readings, limits, plausible, thresholds) returns bounds {
     if real.heat(thresholds) returns heat { bounds.lower <= heat <= bounds.upper }

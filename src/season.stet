@@ -2,7 +2,7 @@
 import time { Date }
 import ./bounds { Bounds, Plausible, Readings }
 import ./calendar { Calendar }
-import ./limits { Limits, fits, limited_day_is_bounded, limited_heat }
+import ./limits { Limits, assumptions_hold_with_limits, limited_day_is_bounded, limited_heat }
 import ./wave { Thresholds, Wave }
 import ./weather_file { Entry, WeatherFile }
 
@@ -68,15 +68,15 @@ pub fn Season.tally(
   days
 }
 
-// Whether `weather`, which has a wave for each of `days`, could be what really happened on them.
-pub spec fn could_have_been(
+// Whether `weather` has a wave for each of `days`, which is as that day's bounds take for granted.
+pub spec fn assumptions_hold_all_season(
   weather: [Wave],
   days: [Day],
   plausible: Plausible,
   thresholds: Thresholds,
 ) -> Bool {
   weather.size == days.size and every at, day in days {
-    fits(weather[at], day.readings, day.limits, plausible, thresholds)
+    assumptions_hold_with_limits(weather[at], day.readings, day.limits, plausible, thresholds)
   }
 }
 
@@ -92,7 +92,7 @@ pub proof fn real_total_is_bounded(
   require every wave in weather { wave.heat(thresholds) returns _ }
 
   claim if season.tally(file, calendar, plausible, thresholds) returns days {
-    if could_have_been(weather, days, plausible, thresholds) {
+    if assumptions_hold_all_season(weather, days, plausible, thresholds) {
       every at, day in days {
         day.total.lower <= weather[..at + 1].sum(wave => wave.heat(thresholds)) <= day.total.upper
       }
@@ -100,7 +100,7 @@ pub proof fn real_total_is_bounded(
   }
 
   if season.tally(file, calendar, plausible, thresholds) returns days {
-    if could_have_been(weather, days, plausible, thresholds) {
+    if assumptions_hold_all_season(weather, days, plausible, thresholds) {
       // Each day's real heat is within that day's bounds, so their sums are in the same order.
       prove every at, day in days {
         day.heat.lower <= weather[at].heat(thresholds) <= day.heat.upper

@@ -2,7 +2,7 @@
 import time { Date }
 import ./bounds { Plausible }
 import ./calendar { Calendar }
-import ./season { Day, Season, could_have_been, real_total_is_bounded }
+import ./season { Day, Season, assumptions_hold_all_season, real_total_is_bounded }
 import ./units { DegreeDays }
 import ./wave { Thresholds, Wave }
 import ./weather_file { WeatherFile }
@@ -85,7 +85,7 @@ pub proof fn verdict_is_true_of_real_weather(
   require every wave in weather { wave.heat(thresholds) returns _ }
 
   claim if season.tally(file, calendar, plausible, thresholds) returns days {
-    if could_have_been(weather, days, plausible, thresholds)
+    if assumptions_hold_all_season(weather, days, plausible, thresholds)
         and judge(days, target, last_reading) returns verdict {
       real_total = weather.sum(wave => wave.heat(thresholds))
       match verdict {
