@@ -28,9 +28,14 @@ pub data Overlap { line: Int }
 
 pub type Calendar { dated: Spans, yearly: Spans }
 
-// Whether `row` is a dated row that covers `date`, or else a yearly one that does.
-spec fn Calendar.has(self, is_dated: Bool, date: Date, row: Limits) -> Bool {
-  if is_dated { @dated.has(date.day_number(), row) } else { @yearly.has(month_day(date), row) }
+type Kind = dated | yearly
+
+// Whether `row` is a row of this kind that covers `date`.
+spec fn Calendar.has(self, kind: Kind, date: Date, row: Limits) -> Bool {
+  match kind {
+    :dated => @dated.has(date.day_number(), row)
+    :yearly => @yearly.has(month_day(date), row)
+  }
 }
 
 pub fn Calendar.new() -> Calendar {
@@ -40,21 +45,21 @@ pub fn Calendar.new() -> Calendar {
 }
 
 pub fn Calendar.add(edit self, period: Period, limits: Limits) {
-  spec is_dated = period is :dated(_, _)
+  spec new_kind = if period is :dated(_, _) { Kind.dated } else { Kind.yearly }
 
   // The row covers just the dates of its period, and the other rows stay as they were.
   claim if succeeds {
-    every date: Date, row: Limits, kind: Bool {
+    every date: Date, row: Limits, kind: Kind {
       @has(kind, date, row)
         == ((old self).has(kind, date, row)
-          or (kind == is_dated and period.covers(date) and row == limits))
+          or (kind == new_kind and period.covers(date) and row == limits))
     }
   }
 
   // No earlier row of its kind has any of those dates.
   claim if succeeds {
     every date: Date, row: Limits {
-      not (period.covers(date) and (old self).has(is_dated, date, row))
+      not (period.covers(date) and (old self).has(new_kind, date, row))
     }
   }
 
@@ -72,8 +77,8 @@ pub fn Calendar.add(edit self, period: Period, limits: Limits) {
 pub fn Calendar.row_for(self, date: Date) -> Limits? {
   claim every row: Limits {
     (result == row)
-      == (@has(true, date, row)
-        or (@has(false, date, row) and every other: Limits { not @has(true, date, other) }))
+      == (@has(:dated, date, row)
+        or (@has(:yearly, date, row) and every other: Limits { not @has(:dated, date, other) }))
   }
 
   @dated.find(date.day_number(), date.day_number())

@@ -210,14 +210,17 @@ fn stage_table(verdicts: [(Stage, Verdict)]) -> Text {
 
 fn status(verdict: Verdict) -> Text {
   match verdict {
-    :reached(earliest, latest, is_after_readings) => {
+    :reached(earliest, latest, timing) => {
       var text = if earliest == latest {
         "reached on {latest}"
       } else {
         "reached between {earliest} and {latest}"
       }
 
-      if is_after_readings { text += ", but only by counting days after the last reading" }
+      if timing is :after_last_reading {
+        text += ", but only by counting days after the last reading"
+      }
+
       text
     }
     :possible(earliest) => "possible, on {earliest} at the earliest"

@@ -11,11 +11,15 @@ pub type Target = DegreeDays where it > 0, "a target has to be above 0"
 pub data Stage { name: Text, target: Target }
 
 // `earliest` is the first day whose upper bound meets the target, and `latest` is the first whose
-// lower bound does. If that's after the last reading, it may be a day that hasn't come yet.
+// lower bound does.
 pub type Verdict =
-  | reached(earliest: Date, latest: Date, is_after_readings: Bool)
+  | reached(earliest: Date, latest: Date, Timing)
   | possible(earliest: Date)
   | not_reached
+
+// When the lower bound first met the target. After the last reading, or with no reading at all,
+// that may be a day that hasn't come yet.
+pub type Timing = by_last_reading | after_last_reading
 
 // Judges a stage at the end of the last of `days`. `last_reading` needn't be one of their dates.
 pub fn judge(days: [Day], target: Target, last_reading: Date?) -> Verdict {
@@ -41,8 +45,9 @@ pub fn judge(days: [Day], target: Target, last_reading: Date?) -> Verdict {
     }
   }
 
-  claim if result is :reached(_, latest, is_after_readings) {
-    is_after_readings == (if last_reading is some(last) { last.day_number() < latest.day_number() })
+  claim if result is :reached(_, latest, timing) {
+    (timing is :after_last_reading)
+      == (if last_reading is some(last) { last.day_number() < latest.day_number() })
   }
 
   total = days[days.size - 1].total
@@ -50,8 +55,12 @@ pub fn judge(days: [Day], target: Target, last_reading: Date?) -> Verdict {
   earliest = days.find_where(day => day.total.upper >= target) else panic("the last day meets it")
   if total.lower < target { return :possible(days[earliest].date) }
   latest = days.find_where(day => day.total.lower >= target) else panic("the last day meets it")
-  is_by_last_reading = last_reading is some(last) and days[latest].date <= last
-  :reached(days[earliest].date, days[latest].date, not is_by_last_reading)
+  timing: Timing = match last_reading {
+    some(last) if days[latest].date <= last => :by_last_reading
+    else => :after_last_reading
+  }
+
+  :reached(days[earliest].date, days[latest].date, timing)
 }
 
 // A stage that's plainly reached was sure of its heat on a day that has come, since the file has a
@@ -61,7 +70,7 @@ pub proof fn plain_verdict_needs_no_day_to_come(days: [Day], target: Target, fil
   require every day in days { day.total.lower <= day.total.upper }
 
   claim if file.last_reading() returns last
-      and judge(days, target, last) returns :reached(_, _, false) {
+      and judge(days, target, last) returns :reached(_, _, :by_last_reading) {
     any day in days {
       day.total.lower >= target and any date, entry in file.entries {
         entry.readings is not :neither and day.date.day_number() <= date.day_number()

@@ -22,8 +22,8 @@ fn verdict(readings: [Readings], target: Target) -> Verdict {
 test "each verdict holds right up to its boundary" {
   mild = Readings.both(Wave { low: 12, high: 20 })
   days = [mild, :neither, mild, mild]  // The totals are 6, 6 to 21, 12 to 27 and 18 to 33.
-  expect verdict(days, 6) == :reached(may(1), may(1), false)
-  expect verdict(days, 18) == :reached(may(2), may(4), false)
+  expect verdict(days, 6) == :reached(may(1), may(1), :by_last_reading)
+  expect verdict(days, 18) == :reached(may(2), may(4), :by_last_reading)
   expect verdict(days, 18.000000001) == :possible(may(2))
   expect verdict(days, 33) == :possible(may(4))
   expect verdict(days, 33.000000001) == :not_reached
@@ -31,10 +31,10 @@ test "each verdict holds right up to its boundary" {
 
 test "tenths that add up to the target meet it, which as floats they wouldn't" {
   days = List.filled(10, Readings.both(Wave { low: 10, high: 10.2 }))
-  expect verdict(days, 1) == :reached(may(10), may(10), false)
+  expect verdict(days, 1) == :reached(may(10), may(10), :by_last_reading)
 }
 
 test "crossing days whose areas add up to the target meet it" {
   days = [Readings.both(Wave { low: 4, high: 17 }), :both(Wave { low: 23, high: 36 })]
-  expect verdict(days, 20) == :reached(may(2), may(2), false)
+  expect verdict(days, 20) == :reached(may(2), may(2), :by_last_reading)
 }
