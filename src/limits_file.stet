@@ -69,18 +69,9 @@ fn parse_rows(edit rows: csv.Reader, plausible: Plausible) -> Calendar {
   var calendar = Calendar()
   while sheet.next_row(edit rows, refuse_line_break) {
     header.check_width(rows)
-    [from, to, low_min, low_max, high_min, high_max] =
-      positions.map(at => rows.row[at].trim()) else panic("there's a position for each column")
-    period = read_period(from, to)
-    limits = check_order(
-      read_limit(low_min, :low_min, plausible),
-      read_limit(low_max, :low_max, plausible),
-      read_limit(high_min, :high_min, plausible),
-      read_limit(high_max, :high_max, plausible),
-      rows.line,
-    )
-
-    calendar.add(period, limits)
+    row = Row { cells: rows.row, positions, line: rows.line }
+    period = read_period(row)
+    calendar.add(period, build_limits(row, plausible))
   }
 
   calendar
@@ -92,17 +83,23 @@ fn refuse_line_break(cell: Str, _line: Size) {
   if sheet.spans_lines(cell) { fail Mistake.spans_lines }
 }
 
+// `positions` says where each column is, in the order of `Column.all`.
+data Row { cells: [Text], positions: [Size], line: Int }
+
+fn Row.cell(self, column: Column) -> Str { @cells[@positions[Int(column)]].trim() }
+
 type End = dated(Date) | yearly(MonthDay)
 
-fn read_end(text: Str, column: Column) -> End {
+fn read_end(row: Row, column: Column) -> End {
+  text = row.cell(column)
   if Date.read(text) is some(date) { return :dated(date) }
 
   // 2000 was a leap year, so it has every month and day.
   :yearly(month_day(Date.read("2000-{text}") else fail Mistake.bad_date(column)))
 }
 
-fn read_period(from: Str, to: Str) -> Period {
-  match (read_end(from, :from), read_end(to, :to)) {
+fn read_period(row: Row) -> Period {
+  match (read_end(row, :from), read_end(row, :to)) {
     (:dated(first), :dated(last)) if first <= last => :dated(first, last)
     (:dated(_), :dated(_)) => fail Mistake.backward
     (:yearly(first), :yearly(last)) => :yearly(first, last)
@@ -110,25 +107,23 @@ fn read_period(from: Str, to: Str) -> Period {
   }
 }
 
-fn read_limit(text: Str, column: Column, plausible: Plausible) -> Temperature {
+fn read_limit(row: Row, column: Column, plausible: Plausible) -> Temperature {
   claim if succeeds { plausible.coldest <= result <= plausible.warmest }
 
-  if text.to_float() is none { fail Mistake.not_a_number(column) }
-  limit = sheet.read_temperature(text) else fail Mistake.implausible(column)
-  if not plausible.has(limit) { fail Mistake.implausible(column) }
-  limit
+  number = row.cell(column).to_float() else fail Mistake.not_a_number(column)
+  if sheet.to_temperature(number) is some(limit) and plausible.has(limit) { return limit }
+  fail Mistake.implausible(column)
 }
 
-fn check_order(
-  low_min: Temperature,
-  low_max: Temperature,
-  high_min: Temperature,
-  high_max: Temperature,
-  line: Int,
-) -> Limits {
+fn build_limits(row: Row, plausible: Plausible) -> Limits {
+  low_min = read_limit(row, :low_min, plausible)
+  low_max = read_limit(row, :low_max, plausible)
+  high_min = read_limit(row, :high_min, plausible)
+  high_max = read_limit(row, :high_max, plausible)
+
   if low_min > low_max { fail Mistake.above(:low_min, :low_max) }
   if high_min > high_max { fail Mistake.above(:high_min, :high_max) }
   if low_min > high_min { fail Mistake.above(:low_min, :high_min) }
   if low_max > high_max { fail Mistake.above(:low_max, :high_max) }
-  Limits { low_min, low_max, high_min, high_max, line }
+  Limits { low_min, low_max, high_min, high_max, line: row.line }
 }

@@ -38,7 +38,8 @@ pub fn Header.check_width(self, rows: csv.Reader) {
   }
 }
 
-pub fn read_temperature(text: Str) -> Temperature? {
+// This is none if the number isn't a possible temperature.
+pub fn to_temperature(number: F64) -> Temperature? {
   // Converted readings can have a long tail of digits, as in 12.777777777777779.
-  Temperature.of(try Degrees.from_float(try text.to_float(), :half_even))
+  Temperature.of(try Degrees.from_float(number, :half_even))
 }

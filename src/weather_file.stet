@@ -93,7 +93,8 @@ type Cell = measured(Temperature) | blank | unusable
 fn read_cell(cell: Str) -> Cell {
   text = cell.trim()
   if text.is_empty() or text.equals_no_case_ascii("NA") { return :blank }
-  :measured(sheet.read_temperature(text) else return :unusable)
+  number = text.to_float() else return :unusable
+  :measured(sheet.to_temperature(number) else return :unusable)
 }
 
 // Decides which of a row's readings to use.
