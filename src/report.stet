@@ -174,15 +174,21 @@ fn in_place_of_notes(days: [Day], plausible: Plausible) -> List<Text> {
     )
   }
 
-  for day in days {
-    if story.assumption(day, plausible) is some(:unusual(side, range)) {
-      lines.push(
+  var limited: Size = 0
+  for at, day in days {
+    invariant every earlier in days[..at] {
+      if story.assumption(earlier, plausible) is some(:by_limits(_, _, _)) { limited > 0 }
+    }
+
+    match story.assumption(day, plausible) {
+      some(:by_limits(_, _, _)) => limited += 1
+      some(:unusual(side, range)) => lines.push(
         "Warning: the missing {side.name} on {day.date} was {taken_to_be(range)} instead.\n"
       )
+      none => {}
     }
   }
 
-  limited = days.count(day => story.assumption(day, plausible) is some(:by_limits(_, _, _)))
   lines += days_warning(
     limited,
     "a missing reading that was taken to be within the limits for its date instead",
