@@ -2,6 +2,7 @@
 import server/scenarios { CommandResult, run_command, start_command }
 
 const settings = "--base 10 --cutoff 30 --coldest 2 --warmest 35"
+const limits_header = "from,to,low_min,low_max,high_min,high_max"
 
 // The rows are out of order, and May 4 is absent.
 const may = """
@@ -22,6 +23,11 @@ fn with_tool(scene: fn()) {
 fn run_on(log: Str, options: Str) -> CommandResult {
   scenarios.write_file("log.csv", log)
   run_command("log.csv {options}")
+}
+
+fn run_with_limits(log: Str, limits: Str, options: Str) -> CommandResult {
+  scenarios.write_file("limits.csv", limits)
+  run_on(log, "--limits limits.csv {options}")
 }
 
 fn refusal(exit_code: u8, message: Str) -> CommandResult {
@@ -197,15 +203,15 @@ test "a day says so if its missing reading wasn't kept to the plausible range" w
   })
 }
 
-test "a logger's code, two suspect rows and an unended last line are accepted" with scenarios {
+test "a logger's code counts as heat, and can get a stage called reached" with scenarios {
   with_tool(() => {
     input = """
       date,low,high
       2026-05-01,12,20
       2026-05-02,99.9,99.9
       2026-05-03,14,3
-      2026-05-03,25,9
       2026-05-04,10,18
+
       """
     expected = """
       Degree-days from 2026-05-01 to 2026-05-04, with base 10.0 and cutoff 30.0.
@@ -226,6 +232,41 @@ test "a logger's code, two suspect rows and an unended last line are accepted" w
 
       """
     expect run_command("- {settings} --stage budburst=25", input: input)
+      == CommandResult { stdout: expected }
+  })
+}
+
+test "two rows for a date that are suspect in the same way count as the first" with scenarios {
+  with_tool(() => {
+    input = "date,low,high\n2026-05-03,14,3\n2026-05-03,25,9\n2026-05-04,10,18\n"
+    expected = """
+      Degree-days from 2026-05-03 to 2026-05-04, with base 10.0 and cutoff 30.0.
+      A missing reading is taken to be between 2.0 and 35.0.
+
+      date         low  high            day          total  note
+      2026-05-03     ?     ?  0.00 to 20.00  0.00 to 20.00  both missing; line 2: the low is above the high
+      2026-05-04  10.0  18.0           4.00  4.00 to 24.00
+
+      Total: 4.00 to 24.00 degree-days over 2 days, 1 with missing readings.
+
+      """
+    expect run_command("- {settings}", input: input) == CommandResult { stdout: expected }
+  })
+}
+
+test "a last line with no line break is trusted" with scenarios {
+  with_tool(() => {
+    expected = """
+      Degree-days from 2026-05-04 to 2026-05-04, with base 10.0 and cutoff 30.0.
+      A missing reading is taken to be between 2.0 and 35.0.
+
+      date         low  high   day  total  note
+      2026-05-04  10.0  18.0  4.00   4.00
+
+      Total: 4.00 degree-days over 1 day, 0 with missing readings.
+
+      """
+    expect run_command("- {settings}", input: "date,low,high\n2026-05-04,10,18")
       == CommandResult { stdout: expected }
   })
 }
@@ -372,12 +413,6 @@ test "a reader that goes away ends the tool quietly" with scenarios {
   })
 }
 
-fn run_with_limits(log: Str, limits: Str, options: Str) -> CommandResult {
-  scenarios.write_file("log.csv", log)
-  scenarios.write_file("limits.csv", limits)
-  run_command("log.csv --limits limits.csv {options}")
-}
-
 test "a day with no readings takes its range from a dated row, or else a yearly one"
     with scenarios {
   with_tool(() => {
@@ -388,7 +423,7 @@ test "a day with no readings takes its range from a dated row, or else a yearly 
       2026-06-02,14,24
       """
     limits = """
-      from,to,low_min,low_max,high_min,high_max
+      {limits_header}
       05-01,05-31,4,16,14,28
       2026-05-30,2026-05-31,11,13,21,25
       """
@@ -433,7 +468,7 @@ test "a day with one reading gives the range that its other was really taken to 
       2026-05-06,20,15
       """
     limits = """
-      from,to,low_min,low_max,high_min,high_max
+      {limits_header}
       2026-05-01,2026-05-06,10,18,14,26
       """
     expected = """
@@ -493,7 +528,7 @@ test "two yearly rows can't share a day" with scenarios {
       2026-05-01,12,20
       """
     limits = """
-      from,to,low_min,low_max,high_min,high_max
+      {limits_header}
       12-01,01-15,12,18,22,30
       2026-01-15,2026-01-15,12,18,22,30
       01-15,02-29,12,18,22,30
@@ -510,7 +545,7 @@ test "the first bad row of limits is named, even outside the season" with scenar
       2026-05-01,12,20
       """
     limits = """
-      from,to,low_min,low_max,high_min,high_max
+      {limits_header}
       05-01,05-31,2,16,14,35
       06-01,06-30,8,18,16,35.1
       07-01,07-32,8,18,16,35
@@ -527,7 +562,7 @@ test "ditto marks don't swallow a row of limits" with scenarios {
       2026-05-01,12,20
       """
     limits = """
-      from,to,low_min,low_max,high_min,high_max,source
+      {limits_header},source
       04-01,04-30,2,12,8,26,station
       05-01,05-31,4,16,14,28,"
       06-01,06-30,8,18,16,32,"
@@ -550,8 +585,7 @@ test "a limits file with no rows changes only the second line" with scenarios {
   with_tool(() => {
     usual = run_command("may {settings}").stdout
     expected = usual.replace("and 35.0.\n", "and 35.0, unless its note says otherwise.\n")
-    expect run_with_limits(may, "from,to,low_min,low_max,high_min,high_max", settings)
-      == CommandResult { stdout: expected }
+    expect run_with_limits(may, limits_header, settings) == CommandResult { stdout: expected }
     expect run_with_limits(may, "", settings) == refusal(
       1,
       "limits: the first line has to name the columns from, to, low_min, low_max, high_min and high_max",
@@ -563,15 +597,12 @@ test "a limits file that can't be read exits with 2, and so does standard input"
   with_tool(() => {
     expect run_command("may {settings} --limits june")
       == refusal(2, `"june": no such file or folder`)
-    input = "from,to,low_min,low_max,high_min,high_max"
-    expect run_command("may {settings} --limits -", input: input) == refusal(
+    expect run_command("may {settings} --limits -", input: limits_header) == refusal(
       2,
       "--limits: - isn't accepted in place of a file. For a file with that name, write ./- (see --help)",
     )
   })
 }
-
-const limits_header = "from,to,low_min,low_max,high_min,high_max"
 
 fn repeated_limits_refusal() -> CommandResult {
   refusal(2, "--limits can only be given once (see --help)")
@@ -658,7 +689,7 @@ test "a reading outside its limits is flagged, and its day uses no row, not even
       2026-05-06,5,9
       """
     limits = """
-      from,to,low_min,low_max,high_min,high_max
+      {limits_header}
       05-01,05-31,2,18,8,30
       2026-05-01,2026-05-04,10,14,20,26
       """
@@ -697,7 +728,7 @@ test "a row limits the high of a low at --warmest, and a measured day can be fla
       2026-07-03,20,26
       """
     limits = """
-      from,to,low_min,low_max,high_min,high_max
+      {limits_header}
       2026-07-01,2026-07-01,20,26,22,26
       2026-07-03,2026-07-03,21,24,24,26
       """
@@ -740,8 +771,7 @@ test "--summary leaves out the daily table" with scenarios {
       shoots        35  reached between 2026-05-04 and 2026-05-06
 
       """
-    scenarios.write_file("log.csv", log)
-    expect run_command("log.csv {settings} --stage budburst=9.5 --stage shoots=35 --summary")
+    expect run_on(log, "{settings} --stage budburst=9.5 --stage shoots=35 --summary")
       == CommandResult { stdout: expected }
   })
 }
@@ -813,11 +843,9 @@ test "--summary works with a chosen season, and gives each kind of status" with 
       flowering   86.01  not yet
 
       """
-    scenarios.write_file("log.csv", log)
     options = "--base 50 --cutoff 86 --coldest 35 --warmest 80 --from 2026-04-01 --to 2026-04-04"
     targets = "--stage budburst=26 --stage shoots=86 --stage flowering=86.01"
-    expect run_command("log.csv {options} {targets} --summary")
-      == CommandResult { stdout: expected }
+    expect run_on(log, "{options} {targets} --summary") == CommandResult { stdout: expected }
   })
 }
 
@@ -829,7 +857,7 @@ test "what's refused without --summary is refused in the same way with it" with 
       == refusal(1, "line 4: the readings for 2026-05-01 differ from those on line 2")
 
     limits = """
-      from,to,low_min,low_max,high_min,high_max
+      {limits_header}
       05-01,05-31,4,18,14,33
       05-31,06-30,6,20,16,35
       """
@@ -879,7 +907,7 @@ test "the short report says when a missing reading isn't taken to be what its he
       2026-07-05,26,
       """
     limits = """
-      from,to,low_min,low_max,high_min,high_max
+      {limits_header}
       07-01,07-04,20,26,22,26
       """
     expected = """
@@ -909,7 +937,7 @@ test "the short report says when a missing reading isn't taken to be what its he
 test "the short report adds nothing for limits that no day uses" with scenarios {
   with_tool(() => {
     log = "date,low,high\n2026-04-29,12,\n2026-05-01,12,24"
-    limits = "from,to,low_min,low_max,high_min,high_max\n05-01,05-31,4,18,14,33"
+    limits = "{limits_header}\n05-01,05-31,4,18,14,33"
     expect run_with_limits(log, limits, "{settings} --summary").stdout
       .ends_with("over 3 days, 2 with missing readings.\n")
   })
