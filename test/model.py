@@ -11,6 +11,64 @@ import subprocess
 
 SLACK = 1e-6  # The model adds up floats.
 
+Settings = collections.namedtuple("Settings", "base cutoff coldest warmest")
+
+# `first` and `last` are as they're written, and `low` and `high` are (minimum, maximum).
+Row = collections.namedtuple("Row", "first last low high")
+
+# Each part is a list of lines. `days` leaves out its table's header, and `stages` may be empty.
+Report = collections.namedtuple("Report", "heading days total stages")
+
+
+# Writing the files, running the program and reading its report
+
+
+def csv_text(header, rows):
+    return "\n".join([header, *(",".join(map(str, row)) for row in rows)])
+
+
+def weather_text(rows):
+    """Takes a (date, low, high) for each row."""
+    return csv_text("date,low,high", rows)
+
+
+def limits_text(rows):
+    cells = [(row.first, row.last, *row.low, *row.high) for row in rows]
+    return csv_text("from,to,low_min,low_max,high_min,high_max", cells)
+
+
+def save(name, text):
+    with open(name, "w") as file:
+        print(text, file=file)
+
+
+def dates_from(first, count):
+    return [str(datetime.date.fromisoformat(first) + datetime.timedelta(at)) for at in range(count)]
+
+
+def season_options(settings, dates):
+    options = [f"--{name} {degrees}" for name, degrees in settings._asdict().items()]
+    return [*options, f"--from {dates[0]}", f"--to {dates[-1]}"]
+
+
+def run(options, stdin=None):
+    arguments = " ".join(options).split()
+    return subprocess.check_output([os.environ["PROGRAM"], *arguments], input=stdin, text=True)
+
+
+def split_report(full):
+    sections = [section.split("\n") for section in full.removesuffix("\n").split("\n\n")]
+    heading, table, total, stages = sections + [[]] if len(sections) == 3 else sections
+    return Report(heading, table[1:], total, stages)
+
+
+def cells_of(line):
+    """Splits a line of a table, and adds an empty cell in case it has no note."""
+    return re.split(" {2,}", line) + [""]
+
+
+# A day's heat
+
 
 def textbook_heat(low, high, base, cutoff):
     mean, amplitude = (low + high) / 2, (high - low) / 2
@@ -26,6 +84,23 @@ def textbook_heat(low, high, base, cutoff):
     return (between + (cutoff - base) * (math.pi / 2 - end)) / math.pi
 
 
+def usual_ranges(low, high, settings):
+    """Gives the ranges of the day's low and its high, if it uses no row of limits."""
+    coldest, warmest = settings.coldest, settings.warmest
+    if low is None and high is None:
+        return (coldest, warmest), (coldest, warmest)
+    if high is None:
+        return (low, low), (low, warmest if low < warmest else 140)
+    if low is None:
+        return (coldest if high > coldest else -90, high), (high, high)
+    return (low, low), (high, high)
+
+
+def heat_bounds(ranges, settings):
+    """Gives the heat of the coolest and of the warmest day that those two ranges allow."""
+    return [textbook_heat(low, high, settings.base, settings.cutoff) for low, high in zip(*ranges)]
+
+
 def check_figure(cell, lower, upper):
     shown = [float(number) for number in cell.split(" to ")]
     assert lower - 0.01 - SLACK < shown[0] <= lower + SLACK, (cell, lower)
@@ -35,52 +110,44 @@ def check_figure(cell, lower, upper):
         assert len(shown) == 1, cell
 
 
-def check_season(rng, base, cutoff, coldest, warmest):
+# A season without limits
+
+
+def check_season(rng, settings):
+    dates = dates_from("2027-10-01", 250)
     rows, expected, lower, upper = [], [], 0, 0
-    for offset in range(250):
-        date = datetime.date(2027, 10, 1) + datetime.timedelta(offset)
-        low, high = sorted(rng.randrange(coldest * 10 + 1, warmest * 10) / 10 for _ in range(2))
-        cells, coolest, hottest = rng.choices(
+    for date in dates:
+        tenths = (rng.randrange(settings.coldest * 10 + 1, settings.warmest * 10) for _ in range(2))
+        low, high = sorted(reading / 10 for reading in tenths)
+        cells, readings = rng.choices(
             [
-                (f"{low},{high}", (low, high), (low, high)),
-                (f"{low},", (low, low), (low, warmest)),
-                (f"-9999,{high}", (coldest, high), (high, high)),
-                (None, (coldest, coldest), (warmest, warmest)),
+                ((low, high), (low, high)),
+                ((low, ""), (low, None)),
+                ((-9999, high), (None, high)),
+                (None, (None, None)),
             ],
             weights=[30, 1, 1, 1],
         )[0]
         if cells:
-            rows.append(f"{date},{cells}")
-        day = (textbook_heat(*coolest, base, cutoff), textbook_heat(*hottest, base, cutoff))
+            rows.append((date, *cells))
+        day = heat_bounds(usual_ranges(*readings, settings), settings)
         lower, upper = lower + day[0], upper + day[1]
-        expected.append((str(date), day, (lower, upper)))
+        expected.append((date, day, (lower, upper)))
 
     rng.shuffle(rows)
-    options = (
-        f"--base {base} --cutoff {cutoff} --coldest {coldest} --warmest {warmest} "
-        f"--from {expected[0][0]} --to {expected[-1][0]} --stage a={lower - 0.01:.3f} "
-        f"--stage b={lower + 0.01:.3f} --stage c={upper - 0.01:.3f} --stage d={upper + 0.01:.3f}"
-    )
-    output = subprocess.check_output(
-        [os.environ["PROGRAM"], "-", *options.split()],
-        input="\n".join(["date,low,high", *rows]),
-        text=True,
-    )
-    _, days, _, stages = [
-        [re.split(" {2,}", line) for line in section.splitlines()[1:]]
-        for section in output.split("\n\n")
-    ]
-    assert len(days) == len(expected)
-    for cells, (date, day, total) in zip(days, expected):
+    targets = {"a": lower - 0.01, "b": lower + 0.01, "c": upper - 0.01, "d": upper + 0.01}
+    stages = [f"--stage {name}={target:.3f}" for name, target in targets.items()]
+    report = split_report(run(["-", *season_options(settings, dates), *stages], weather_text(rows)))
+    assert len(report.days) == len(expected)
+    for cells, (date, day, total) in zip(map(cells_of, report.days), expected):
         assert cells[0] == date
         check_figure(cells[3], *day)
         check_figure(cells[4], *total)
-    verdicts = [cells[2].split()[0] for cells in stages]
-    assert verdicts == ["reached", "possible,", "possible,", "not"], stages
+    verdicts = [cells_of(line)[2].split()[0] for line in report.stages[1:]]
+    assert verdicts == ["reached", "possible,", "possible,", "not"], report.stages
 
 
-# `first` and `last` are as they're written, and `low` and `high` are (minimum, maximum).
-Row = collections.namedtuple("Row", "first last low high")
+# Limits by date
 
 
 def draw_rows(rng, dates, coldest, warmest):
@@ -133,70 +200,49 @@ def expected_day(low, high, row, line, usual_note):
     return "; ".join([notes[0], f"{ranges} by limits line {line}", *others]), (lows, highs)
 
 
-def usual_ranges(low, high, coldest, warmest):
-    if low is None and high is None:
-        return (coldest, warmest), (coldest, warmest)
-    if high is None:
-        return (low, low), (low, warmest if low < warmest else 140)
-    if low is None:
-        return (coldest if high > coldest else -90, high), (high, high)
-    return (low, low), (high, high)
-
-
-def run(arguments):
-    return subprocess.check_output([os.environ["PROGRAM"], *arguments.split()], text=True)
-
-
-def read_report(arguments):
-    """Gives each day's heat, total and note, and the lines that sum them up."""
-    _, days, summary = [section.splitlines() for section in run(arguments).split("\n\n")]
-    return [(re.split(" {2,}", line) + [""])[3:6] for line in days[1:]], summary
-
-
-def check_limits(rng, base, cutoff, coldest, warmest):
-    dates = [str(datetime.date(2027, 10, 1) + datetime.timedelta(at)) for at in range(600)]
-    rows = draw_rows(rng, dates, coldest, warmest)
-    with open("limits.csv", "w") as file:
-        print("from,to,low_min,low_max,high_min,high_max", file=file)
-        for row in rows:
-            print(row.first, row.last, *row.low, *row.high, sep=",", file=file)
+def check_limits(rng, settings):
+    dates = dates_from("2027-10-01", 600)
+    rows = draw_rows(rng, dates, settings.coldest, settings.warmest)
+    save("limits.csv", limits_text(rows))
 
     # Readings are whole degrees, so they often land on a limit, and some aren't plausible.
-    readings = []
-    with open("weather.csv", "w") as file:
-        print("date,low,high", file=file)
-        for date in dates:
-            pair = sorted(rng.randint(coldest - 2, warmest + 2) for _ in range(2))
-            pair = [rng.choice([reading, None]) for reading in pair]
-            readings.append(pair)
-            cells = [rng.choice(["", "M"]) if reading is None else reading for reading in pair]
-            if cells != ["", ""] or rng.random() < 0.5:
-                print(date, *cells, sep=",", file=file)
+    readings, weather = [], []
+    for date in dates:
+        pair = sorted(rng.randint(settings.coldest - 2, settings.warmest + 2) for _ in range(2))
+        pair = [rng.choice([reading, None]) for reading in pair]
+        readings.append(pair)
+        cells = [rng.choice(["", "M"]) if reading is None else reading for reading in pair]
+        if cells != ["", ""] or rng.random() < 0.5:
+            weather.append((date, *cells))
+    save("weather.csv", weather_text(weather))
 
-    arguments = (
-        f"weather.csv --base {base} --cutoff {cutoff} --coldest {coldest} --warmest {warmest} "
-        f"--from {dates[0]} --to {dates[-1]}"
-    )
-    usual_days, usual_summary = read_report(arguments)
-    days, summary = read_report(f"{arguments} --limits limits.csv")
-    assert len(days) == len(usual_days) == len(dates)
+    options = ["weather.csv", *season_options(settings, dates)]
+    usual = split_report(run(options))
+    limited = split_report(run([*options, "--limits limits.csv"]))
+    assert len(limited.days) == len(usual.days) == len(dates)
+    assert limited.stages == usual.stages == []
 
     lower = upper = outside = 0
-    for date, (low, high), usual, (heat, total, note) in zip(dates, readings, usual_days, days):
-        expected_note, ranges = expected_day(low, high, *row_for(rows, date), usual[2])
+    for date, (low, high), usual_line, line in zip(dates, readings, usual.days, limited.days):
+        usual_heat, _, usual_note = cells_of(usual_line)[3:6]
+        heat, total, note = cells_of(line)[3:6]
+        expected_note, ranges = expected_day(low, high, *row_for(rows, date), usual_note)
         assert note == expected_note, (date, note, expected_note)
         outside += "outside limits" in note
         if ranges is None:
-            assert heat == usual[0], date
-            ranges = usual_ranges(low, high, coldest, warmest)
-        day = [textbook_heat(*wave, base, cutoff) for wave in zip(*ranges)]
+            assert heat == usual_heat, date
+            ranges = usual_ranges(low, high, settings)
+        day = heat_bounds(ranges, settings)
         lower, upper = lower + day[0], upper + day[1]
         check_figure(heat, *day)
         check_figure(total, lower, upper)
 
     warning = f"Warning: {outside} days have a reading outside the limits, which may be too tight."
-    total_line = re.sub(r"[\d.]+ to [\d.]+", total, usual_summary[0])
-    assert summary == [total_line, *usual_summary[1:], warning], summary
+    total_line = re.sub(r"[\d.]+ to [\d.]+", total, usual.total[0])
+    assert limited.total == [total_line, *usual.total[1:], warning], limited.total
+
+
+# The short report
 
 
 def farthest_warning(rows, coldest, warmest):
@@ -217,8 +263,7 @@ def farthest_warning(rows, coldest, warmest):
 
 def expected_short_report(full, coldest, warmest):
     """Cuts the table out of a full report, and warns of the notes that mustn't be lost."""
-    heading, table, total, *stages = full.removesuffix("\n").split("\n\n")
-    rows = table.splitlines()[1:]
+    heading, rows, total, stages = split_report(full)
     added = farthest_warning(rows, coldest, warmest)
     for row in rows:
         if found := re.search(r"(low|high) missing; (taken to be .*? instead)", row):
@@ -231,38 +276,43 @@ def expected_short_report(full, coldest, warmest):
             added.append(f"Warning: {count} {'day has' if count == 1 else 'days have'} a {warning}.")
     if added:
         added.append("Run without --summary to see each day's note.")
-    return "\n\n".join([heading, "\n".join([total, *added]), *stages]) + "\n"
+    sections = [heading, total + added, stages]
+    return "\n\n".join("\n".join(lines) for lines in sections if lines) + "\n"
 
 
 def check_summary(rng, lows, highs):
     # Seasons are short, so that many have just one thing to warn of, or none.
-    dates = [f"2026-05-{day:02}" for day in range(1, rng.randint(2, 7))]
-    with open("weather.csv", "w") as file:
-        print("date,low,high", file=file)
-        for date in ["2026-04-30", *dates]:
-            if rng.random() < 0.8:
-                print(date, rng.choice(lows), rng.choice(highs), sep=",", file=file)
-    with open("limits.csv", "w") as file:
-        print("from,to,low_min,low_max,high_min,high_max\n05-02,05-04,2,18,14,30", file=file)
+    day_before, *dates = dates_from("2026-04-30", rng.randint(2, 7))
+    weather = [
+        (date, rng.choice(lows), rng.choice(highs))
+        for date in [day_before, *dates]
+        if rng.random() < 0.8
+    ]
+    save("weather.csv", weather_text(weather))
+    save("limits.csv", limits_text([Row("05-02", "05-04", low=(2, 18), high=(14, 30))]))
 
-    options = ["weather.csv", "--base 10", "--cutoff 30", "--coldest 2", "--warmest 30"]
-    options += [f"--from {dates[0]}", f"--to {dates[-1]}", rng.choice(["", "--limits limits.csv"])]
+    settings = Settings(base=10, cutoff=30, coldest=2, warmest=30)
+    options = ["weather.csv", *season_options(settings, dates)]
+    options.append(rng.choice(["", "--limits limits.csv"]))
     options += [f"--stage {name}={rng.randint(1, 50)}" for name in "abc"[: rng.randint(0, 3)]]
-    full = run(" ".join(options))
+    full = run(options)
     options.insert(rng.randint(0, len(options)), "--summary")
-    short = run(" ".join(options))
-    assert short == expected_short_report(full, coldest=2, warmest=30), (full, short)
+    short = run(options)
+    assert short == expected_short_report(full, settings.coldest, settings.warmest), (full, short)
 
 
-USUAL_CELLS = ["", "", "M", 1, 2, 12, 12, 20, 20, 30, 36]
+# Only a high gets the two hottest readings. As lows they'd usually be above their high, and so
+# would leave fewer seasons without a suspect reading.
+USUAL_LOWS = ["", "", "M", 1, 2, 12, 12, 20, 20]
+USUAL_HIGHS = [*USUAL_LOWS, 30, 36]
 WILD_CELLS = ["", -9999, -90, -4, 1.5, 12, 30.5, 36, 122]  # These often tie for the farthest.
 
 for seed in range(400):
-    check_summary(random.Random(seed), lows=USUAL_CELLS[:-2], highs=USUAL_CELLS)
+    check_summary(random.Random(seed), lows=USUAL_LOWS, highs=USUAL_HIGHS)
     check_summary(random.Random(seed), lows=WILD_CELLS, highs=WILD_CELLS)
 
 for seed in range(25):
-    check_season(random.Random(seed), base=10, cutoff=30, coldest=-5, warmest=42)
-    check_season(random.Random(seed), base=50, cutoff=86, coldest=25, warmest=108)
-    check_limits(random.Random(seed), base=10, cutoff=30, coldest=2, warmest=35)
-    check_limits(random.Random(seed), base=10, cutoff=16, coldest=8, warmest=18)
+    check_season(random.Random(seed), Settings(base=10, cutoff=30, coldest=-5, warmest=42))
+    check_season(random.Random(seed), Settings(base=50, cutoff=86, coldest=25, warmest=108))
+    check_limits(random.Random(seed), Settings(base=10, cutoff=30, coldest=2, warmest=35))
+    check_limits(random.Random(seed), Settings(base=10, cutoff=16, coldest=8, warmest=18))
