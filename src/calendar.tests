@@ -52,7 +52,7 @@ const ends: List<Text> = [
 type End = Int where 0 <= it < ends.size
 data DrawnRow { is_yearly: Bool, from: End, to: End }
 
-// A slow model of the ticket's words, which compares dates as they're written.
+// A slow model of the README's rule for the dates that a row covers. It compares them as text.
 fn DrawnRow.covers(self, day: Str) -> Bool {
   if not @is_yearly {
     return ends[min(@from, @to)] <= day and day <= ends[max(@from, @to)]
