@@ -1,14 +1,22 @@
 # vineheat
 
-Totals a vineyard's growing degree-days from daily low and high temperatures, and carries lower and
-upper bounds through days with missing readings. Each day is one sine wave between its low and its
-high, and counts for the area that's above the base and below the cutoff.
+vineheat is a command that tells a grower how much warmth a vineyard has had this season, and whether
+that's enough for the vines to have reached a *stage* of growth, such as budburst or flowering.
 
-## Running it
+Warmth is counted in *degree-days*. Vines don't grow below a *base* temperature, and a whole day at one
+degree above the base is one degree-day. Heat above a *cutoff* adds nothing more. You give the program
+each day's low and high, and a *target* total for each stage. It draws each day as a smooth curve, one
+sine wave, between the low and the high, and adds up the area between the base and the cutoff.
 
-Build it with `stet build`, which writes `tmp/main`. Then:
+A missing reading is never counted as zero. It turns the total into a range, from the least heat that
+you could have had (the *lower bound*) to the most (the *upper bound*).
+
+## Totaling a season
+
+Build the program, write your readings in a CSV file, and run it:
 
 ```sh
+stet build
 cat > may.csv <<END
 date,low,high
 2026-05-01,5,15
@@ -42,26 +50,16 @@ flowering      60  possible, on 2026-05-06 at the earliest
 veraison     1100  not yet
 ```
 
-- `--coldest` and `--warmest` say what a missing reading could plausibly have been. The bounds are
-  only as good as these two, and any [limits by date](#limits-by-date).
-- The season runs from the file's earliest date to its latest. **If the file starts late or ends
-  early, give `--from DATE` or `--to DATE`,** so that those days count as missing.
-- If you repeat an option, the last one counts, with two exceptions. Each `--stage` adds a stage, and
-  a second `--limits` is a wrong option, even for the same file.
-- Use Celsius or Fahrenheit, but the same one for everything, including the targets.
-- A stage is *reached* when the lower bound meets its target, and *possible* when only the upper
-  bound does.
-- A report doesn't depend on the day that you run it, so **days to come can't be told from days
-  unrecorded.** Both count as missing, and limits or a warm `--coldest` can make them sure of some heat.
-  If the lower bound first meets a target after the file's latest date with a usable reading, "reached"
-  ends with *but only by counting days after the last reading*. One usable reading is enough for that
-  date, which may be outside the season. Blank and suspect readings don't count, and if the file has no
-  usable one, every reached stage gets that ending.
-- Ranges are rounded outward to hundredths, and single figures are rounded down, so a total never
-  seems to meet a target that it's short of.
+`--coldest` and `--warmest` give the *plausible range*, which is what a missing reading could have
+been. Here May 4 isn't in the file and May 5 has no high, so the total is a range from May 4 on. A
+reading that can't be right, such as `-9999`, is *suspect*, and counts as missing too. The rest are
+*usable*.
 
-It exits with 0 after a report, even one with missing or suspect readings, with 1 for a mistake in
-either file, and with 2 for a wrong option, a file that can't be read or output that can't be written.
+Each `--stage` gives a name and a target. A stage is *reached* when the lower bound meets its target,
+and *possible* when only the upper bound does. The dates say when that could have happened.
+
+Use Celsius or Fahrenheit, but the same one for everything, including the targets. Before you act on a
+report, read [how it can mislead you](#how-a-report-can-mislead-you).
 
 ## A short report
 
@@ -84,50 +82,8 @@ budburst     9.5  reached on 2026-05-02
 shoots        35  reached between 2026-05-04 and 2026-05-06
 ```
 
-The table's notes go with it, so the short report adds a warning under the total for what you'd
-otherwise miss. Run without `--summary` to see the notes themselves.
-- If any of the season's usable readings is outside the plausible range, the farthest is named, with
-  its date. That's the one most degrees below `--coldest` or above `--warmest`. A tie goes to the
-  earliest date, and then to the low. It's still used, so check that it isn't a logger's code.
-- A day whose missing reading was allowed outside the plausible range is named, with the range it took.
-- Days that took their range from [limits by date](#limits-by-date) are counted.
-- Days with a suspect reading that was treated as missing, such as `-9999`, are counted.
-
-## The file
-
-It's CSV in UTF-8, with a header that names `date`, `low` and `high` once each, in any order. Other
-columns are ignored. Dates are YYYY-MM-DD, and rows can be in any order. Give `-` as the file to
-read standard input.
-
-| The file has | What happens |
-|-|-|
-| No row for a date | The day could have been anything from steadily coldest to steadily warmest. |
-| An empty cell, or `NA` | That reading is missing. The day's other reading narrows the range. |
-| A reading that isn't a number from -90 to 140, such as `M` or `-9999` | It's treated as missing, and the note gives its line. |
-| A low above its high | Both are treated as missing, and the note gives their line. |
-| A reading outside the plausible range | It's used as written, with a warning. |
-| Only one reading, which is at or past an end of the plausible range | The missing one may be allowed outside that range too. If so, the note says how far. |
-| A date twice | It counts once if the rows agree. Otherwise the file is refused. |
-| A date that can't be read, a row with the wrong number of cells, or a stray quote | The file is refused. |
-| A quoted cell that spans lines and has a date in it | The file is refused, and the message gives the line on which that row begins. |
-
-**A logger's code such as 99.9 counts as heat,** since it's a number from -90 to 140. It can get a
-stage called reached, until you empty that cell or write `NA`. The short report names just the farthest
-reading outside the plausible range, so there may be others.
-
-A last line with no line break is trusted, so **a file that's cut short inside its last reading can't
-be told from a whole one.** A high of 25 could be read as 2.
-
-The table's last rule is for ditto marks (`"`). CSV reads everything between two of them as one cell,
-which would hide rows. A date here is four digits, a hyphen, two digits, a hyphen and two digits,
-anywhere in the cell, whether or not the calendar has that day. The rule goes for every column, for
-the header, and for rows outside the season. In either file, a cell spans lines if it holds a line
-feed or a carriage return, even a lone one.
-
-Its cost is that **a real remark of several lines with such a date in it is refused too.** Put that
-remark on one line, or write its date another way. A remark of several lines with no date is fine.
-So two ditto marks can still go unnoticed if no date falls between them, as when a row's date is
-left out or typed as `2026-5-3`. The two rows are then read as one, which can have the wrong readings.
+The table's notes go with it, so the short report adds [warnings](#the-short-reports-warnings) under
+the total for what you'd otherwise miss.
 
 ## Limits by date
 
@@ -159,13 +115,124 @@ Total: 48.01 to 61.02 degree-days over 6 days, 2 with missing readings.
 Warning: 1 day has a reading outside the limits, which may be too tight.
 ```
 
-**Wrong limits give wrong bounds.** If a missing reading was really outside them, your real total may
-be outside the range, and a stage may be called reached too soon. The warning only covers readings
-that you have, so a day with none can't raise it.
+Here the first row is for May of any year, and the second is for one date. May 3 was hotter than its
+row allows, so the report warns that the limits may be too tight.
 
-The header names those six columns once each. It, other columns, blank rows, spaces and numbers are
-read as in the weather file. There may be no rows, or thousands in any order. The file can't be `-`.
-`--limits` can only be given once, so put all of your rows in one file.
+## How a report can mislead you
+
+- **A plausible range or limits that are wrong give wrong bounds.** If a missing reading was really
+  outside them, as when `--coldest` is too warm, a stage may be called reached too soon. The warnings
+  only cover readings that you have.
+- **Days before the file's earliest date or after its latest count for nothing,** with no warning.
+  Give `--from DATE` or `--to DATE`, so that they count as missing.
+- **Days to come can't be told from days unrecorded.** Both count as missing, and limits or a warm
+  `--coldest` can make them sure of some heat. A stage that needs days after your last usable reading
+  is still called reached, *but only by counting days after the last reading*.
+- **A mistyped year stretches the season,** and the extra days can add heat in the same way. Check the
+  dates on the report's first line. A reading whose year is mistyped into the future also counts as
+  the last reading, even outside the season, so a stage can lose that ending.
+- **Mixed units can go unnoticed.** A Celsius row in a Fahrenheit file can count for nothing, with no
+  warning. A Fahrenheit row in a Celsius file counts for too much, and no warning mentions units.
+- **A logger's code such as 99.9 counts as heat,** and can get a stage called reached, until you empty
+  that cell or write `NA`. The short report names just the farthest reading outside the plausible
+  range, so there may be others.
+- **A file that's cut short inside its last reading looks whole,** since a last line with no line break
+  is trusted. A high of 25 could be read as 2.
+- **Two ditto marks (`"`) can go unnoticed if no date falls between them,** as when a row's date is left
+  out or typed as `2026-5-3`. The two rows are then read as one, which can have the wrong readings.
+- **A total that's exactly on a target can fall a billionth short of it,** or rounding can tip it the
+  other way, since each day's heat is rounded to a billionth before it's added.
+
+## What's proved, and what's only tested
+
+The proofs are about the figures that the program works out once your files and options are read. They
+take a day's heat to be the program's own figure for it, and they don't rule out a crash.
+
+**These are proved:**
+- The season runs between the dates that you asked for, or else the file's. Each of its dates counts
+  once, with its usable readings unchanged, and the running bounds are the exact sums of the daily ones.
+- A measured day that crosses neither the base nor the cutoff gets its exact area.
+- Each date gets the dated row of limits that covers it, or else the yearly one. Limits only ever narrow
+  a day's range, and never change a measured day.
+- A stage is reached exactly when the final lower bound meets its target, and possible exactly when
+  only the upper bound does. Its dates are the first on which each bound met the target. It's marked as
+  counting days after the last reading exactly when the lower bound hadn't met it by then.
+- Rounding for display never narrows a range, or rounds a single figure up.
+- A day that lacks a reading, has a suspect one or has one outside its limits gets a note. The short
+  report gets an extra line if a day has a suspect reading, has a usable one outside the plausible
+  range, or takes its range from limits. The search for the usable reading that's farthest outside that
+  range never misses a farther one.
+
+It's also proved that your real total is within the bounds on every day, so that it has met the target
+of a stage that's reached, and is short of one that's "not yet". That holds if your usable readings are
+right, and the missing ones were in the plausible range and within any limits that their days use. If
+a day has just one reading or uses limits, it also assumes that a warmer day never has less heat. And
+it rests on two rules that are checked on every call, where a failure would stop the program without a
+report: a day's heat is between that of a whole day at its low and one at its high, and limits never
+put a lower bound above the upper.
+
+**These are only tested:**
+- The area of a day that crosses the base or the cutoff is compared with a sum of thin slices, and with
+  the textbook formulas. That a warmer day never has less heat is tested too.
+- Reading the options and both files, and handing on what was read, are tested with examples and with
+  generated input. That includes dates, line numbers, repeated rows, ditto marks and a second `--limits`.
+- Everything else about the report is tested with examples, and much of it against a model: its wording
+  and layout, the ranges in its notes, which warnings it gives, ties for the farthest reading, and that
+  the short report agrees with the full one.
+
+To check all of this yourself, run `stet prove --thorough` and `stet test --thorough --scripts`.
+
+## The fine print
+
+### Options, figures and exit codes
+
+- The season runs from the file's earliest date to its latest, unless you give `--from` or `--to`.
+- If you repeat an option, the last one counts, with two exceptions. Each `--stage` adds a stage, and
+  a second `--limits` is a wrong option, even for the same file.
+- A reached stage ends with *but only by counting days after the last reading* if the lower bound first
+  meets its target after the file's latest date with a usable reading. One usable reading is enough for
+  that date, which may be outside the season. Blank and suspect readings don't count, and if the file
+  has no usable one, every reached stage gets that ending.
+- Ranges are rounded outward to hundredths, and single figures are rounded down, so a total never
+  seems to meet a target that it's short of.
+
+The program exits with 0 after a report, even one with missing or suspect readings, with 1 for a
+mistake in either file, and with 2 for a wrong option, a file that can't be read or output that can't
+be written.
+
+### The weather file
+
+The file is CSV in UTF-8, with a header that names `date`, `low` and `high` once each, in any order.
+Other columns are ignored. Dates are YYYY-MM-DD, and rows can be in any order. Give `-` as the file to
+read standard input.
+
+| The file has | What happens |
+|-|-|
+| No row for a date | The day could have been anything from steadily coldest to steadily warmest. |
+| An empty cell, or `NA` | That reading is missing. A missing high is between the day's low and `--warmest`, and a missing low is between `--coldest` and the day's high. |
+| A reading that isn't a number from -90 to 140, such as `M` or `-9999` | It's suspect, so it's treated as missing, and the note gives its line. |
+| A low above its high | Both are suspect, so they're treated as missing, and the note gives their line. |
+| A reading outside the plausible range | It's used as written, with a warning. |
+| Only one reading, which is at or past an end of the plausible range | The missing one may be allowed outside that range too. If so, the note says how far. |
+| A date twice | It counts once if the rows agree. Otherwise the file is refused. |
+| A date that can't be read, a row with the wrong number of cells, or a stray quote | The file is refused. |
+| A quoted cell that spans lines and has a date in it | The file is refused, and the message gives the line on which that row begins. |
+
+The table's last rule is for ditto marks (`"`). CSV reads everything between two of them as one cell,
+which would hide rows. A date here is four digits, a hyphen, two digits, a hyphen and two digits,
+anywhere in the cell, whether or not the calendar has that day. The rule goes for every column, for
+the header, and for rows outside the season. In either file, a cell spans lines if it holds a line
+feed or a carriage return, even a lone one.
+
+Its cost is that **a real remark of several lines with such a date in it is refused too.** Put that
+remark on one line, or write its date another way. A remark of several lines with no date is fine.
+
+### The limits file
+
+The header names `from`, `to`, `low_min`, `low_max`, `high_min` and `high_max` once each. It, other
+columns, blank rows, spaces and numbers are read as in the weather file. There may be no rows, or
+thousands in any order. The file can't be `-`. `--limits` can only be given once, so put all of your
+rows in one file.
 
 A row covers `from` through `to`. Both are YYYY-MM-DD, for a *dated* row, or both are MM-DD, for a
 *yearly* one, which runs over New Year if `to` comes before `from`. A row that ends on 02-28 doesn't
@@ -189,77 +256,12 @@ bad row begins.
 - A minimum above its maximum, `low_min` above `high_min`, or `low_max` above `high_max`.
 - A row that shares a day with an earlier row of the same kind, even if they agree.
 
-## What's proved, and what's tested
+### The short report's warnings
 
-The proofs are about the figures that this program works out, once your files and options are read.
-Three gaps go for all of them:
-- Reading what you give it, handing that on, and printing the results are only tested.
-- A day's *heat* is the program's own figure for its area, to a billionth, and a total is the sum of
-  those. If a day crosses the base or the cutoff, it's only tested that this figure is right. Its
-  rounding can also tip a stage whose true total is right on the target.
-- They're about runs that finish, and don't rule out a crash.
-
-**Proved:**
-- No usable reading is changed. One is left out just when the day's low is above its high. Every
-  suspect reading is recorded with its reason, and no other is.
-- The season runs between the dates that you asked for. An end that you didn't give is the file's
-  earliest or latest date. It's refused only if it would end before it starts, or there's no date to
-  take an end from.
-- Every date of the season counts once, in order, with its usable readings. A date that isn't in the
-  file is a day with no readings. The running bounds are the exact sums of the daily bounds.
-- A measured day that crosses neither the base nor the cutoff gets its exact area.
-- Without limits, a day with no readings ranges from the heat of a whole day at `--coldest` to that
-  of a whole day at `--warmest`.
-- Without limits, a missing high ranges from the day's low up to `--warmest`, or to 140 if the low is
-  already that warm. A missing low ranges from the day's high down to `--coldest`, or to -90 if the
-  high is already that cold.
-- Each date gets the dated row of limits that covers it, or else the yearly one, or else none. No row
-  is accepted that shares a date with another of its kind.
-- Limits only ever narrow: each day's range lies inside the one that it has without them. They change
-  nothing on a measured day, on one with no row, or on one whose lone reading is outside its limits.
-- A stage is reached exactly when the final lower bound meets its target, and possible exactly when
-  only the upper bound does. Its dates are the first on which each bound met the target.
-- A reached stage is marked as counting days after the last reading exactly when its lower bound first
-  met the target after the file's latest date with a usable reading, or there's no such date. Printing
-  that mark as the status's ending is only tested.
-- A range is shown with its lower bound rounded down and its upper bound rounded up, each by less
-  than a hundredth. It's a single figure, rounded down, just when the bounds are equal.
-- In the full report, a day that lacks a reading always has a note. The note gives the reason and the
-  line for each suspect reading. If a usable reading is outside its limits, the note names that row.
-- The short report has no notes. It gets at least one extra line whenever a day of the season has a
-  suspect reading, has a usable one outside the plausible range, or takes its range from limits. That
-  the line gives the right warning is only tested.
-- A farthest reading is found just when one of the season's usable readings is outside the plausible
-  range. It's one of those, with its own date, and none is farther out. Ties are only tested.
-
-**Checked on every call:** a day's heat is between that of a whole day at its low and a whole day at
-its high, and a day that uses limits has its lower bound no higher than its upper. If not, the program
-would stop without a report.
-
-**Proved, given those checks,** if your usable readings are right, and the missing ones were really
-in the plausible range and within any limits that their days use:
-- The real running total is within the bounds on every day of the season.
-- The real total has met the target of a stage that's reached, and is short of one that's "not yet".
-
-If any day has just one reading or uses limits, these two also assume that a warmer day never has
-less heat. That is only tested.
-
-**Only tested:**
-- The area of a day that crosses the base or the cutoff. It comes from a formula in floating point,
-  and is compared with a sum of thin slices, and to the nearest billionth with the textbook formulas.
-- That a warmer day never has less heat, including at the points where rounding is about to tip.
-- Reading the options, and reading the file: its cells, dates, line numbers and repeated rows.
-- That a second `--limits` is refused before any file is read, on generated command lines.
-- That ditto marks in a column of remarks never lose a row or move its readings, if every row has its
-  date, and just which cells are refused for spanning lines. Both are tested on generated files.
-  Small weather and limits files are also tried with every mix of ditto marks and line endings.
-- The warning about a reading outside the plausible range, and the note on a missing one that's
-  allowed outside it.
-- Reading the limits file: its cells, dates, line numbers and mistakes, and that a sound one is
-  never refused.
-- That a day's note gives the ranges that it took from its limits, that its figures follow from
-  those, and the warning about readings outside them. These are compared with a model on generated
-  files.
-- That the short report has the full one's opening lines, total, warnings and stages, and just which
-  warnings it adds. The two are compared on generated files.
-- The report's wording, and putting each figure, note and verdict in its place.
+These stand in for the daily table's notes. Run without `--summary` to see the notes themselves.
+- If any of the season's usable readings is outside the plausible range, the farthest is named, with
+  its date. That's the one most degrees below `--coldest` or above `--warmest`. A tie goes to the
+  earliest date, and then to the low. It's still used, so check that it isn't a logger's code.
+- A day whose missing reading was allowed outside the plausible range is named, with the range it took.
+- Days that took their range from [limits by date](#limits-by-date) are counted.
+- Days with a suspect reading that was treated as missing, such as `-9999`, are counted.
