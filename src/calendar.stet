@@ -28,7 +28,7 @@ pub data Overlap { line: Int }
 
 pub type Calendar { dated: Spans, yearly: Spans }
 
-type Kind = dated | yearly
+spec type Kind = dated | yearly
 
 // Whether `row` is a row of this kind that covers `date`.
 spec fn Calendar.has(self, kind: Kind, date: Date, row: Limits) -> Bool {
